@@ -1,0 +1,79 @@
+// The food that a crab grows on its arms, and the energy that it gets by eating it.
+import ./hair { Patch }
+import ./water { Step, Strain, Water }
+
+// The left arm's patches come first, and each arm's run from the shoulder to the claw.
+pub const patches_per_arm = 8
+pub const patch_count = 2 * patches_per_arm
+
+// Energy is counted in portions.
+pub const most_energy = 100
+pub const mouthful = 8
+
+pub type Energy = Int where 0 <= it <= most_energy
+
+// Other files can't write these fields, so `eat` is the only way to gain energy.
+pub type Farm { pub readonly patches: List<Patch>, pub readonly energy: Energy }
+  claim @patches.size == patch_count
+
+pub fn Farm.new(energy: Energy) -> Farm {
+  Farm { patches: List.filled(patch_count, Patch()), energy }
+}
+
+pub fn Farm.portions(self) -> Int { @patches.sum(patch => patch.portions.size) }
+
+pub fn Farm.portions_of(self, strain: Strain) -> Int {
+  @patches.sum(patch => patch.portions.count(grown => grown == strain))
+}
+
+// Soaks each patch in its own water.
+pub fn Farm.soak(edit self, waters: [Water], step: Step) {
+  require waters.size == patch_count
+
+  claim every i in 0..patch_count { @patches[i] == (old @patches)[i].soaked(waters[i], step) }
+  claim @energy == old @energy
+
+  for i in 0..patch_count { @patches[i] = @patches[i].soaked(waters[i], step) }
+}
+
+// How many portions `eat` would take now.
+pub fn Farm.next_meal(self) -> Int { min(min(mouthful, @portions()), most_energy - @energy) }
+
+// Eats from the fullest patches, and returns the number of portions.
+pub fn Farm.eat(edit self) -> Int {
+  claim @energy == old @energy + result
+  claim @portions() == old @portions() - result
+
+  // A crab gets a whole mouthful, unless it runs out of food or of room.
+  claim 0 <= result <= mouthful
+  claim result == mouthful or @portions() == 0 or @energy == most_energy
+
+  meal = @next_meal()
+  for _ in 0..meal {
+    _ = @patches[fullest(@patches)].comb()
+    @energy += 1
+  }
+
+  meal
+}
+
+fn fullest(patches: [Patch]) -> Int {
+  require not patches.is_empty()
+
+  claim 0 <= result < patches.size
+  claim every patch in patches { patch.portions.size <= patches[result].portions.size }
+
+  var best = 0
+  for i, patch in patches {
+    if patch.portions.size > patches[best].portions.size { best = i }
+  }
+
+  best
+}
+
+// Uses up one portion's worth of energy, if there's any left.
+pub fn Farm.tire(edit self) {
+  claim @energy == max(0, old @energy - 1) and @patches == old @patches
+
+  if @energy > 0 { @energy -= 1 }
+}

@@ -1,0 +1,35 @@
+const cold = Water { degrees: 2, mineral: :sulfur, richness: 0 }
+const mild = Water { degrees: 12, mineral: :sulfur, richness: 100 }
+const hot = Water { degrees: 30, mineral: :sulfur, richness: 50 }
+
+// The first two patches have four portions of seafoam each, and the next two have two of brimstone.
+fn grown(energy: Energy) -> Farm {
+  waters = List.filled_by(patch_count, i => if i < 2 { mild } else if i < 4 { hot } else { cold })
+  var farm = Farm(energy)
+  for _ in 0..600 { farm.soak(waters, 20) }
+
+  farm
+}
+
+fn sizes(farm: Farm) -> List<Int> { farm.patches[..5].map(patch => Int(patch.portions.size)) }
+
+test "patches side by side grow by their own water" {
+  farm = grown(50)
+  expect sizes(farm) == [4, 4, 2, 2, 0]
+  expect farm.portions_of(:seafoam) == 8 and farm.portions_of(:brimstone) == 4
+}
+
+test "a crab eats a mouthful, then what's left, and then nothing" {
+  var farm = grown(50)
+  expect farm.eat() == 8
+  expect (farm.energy, farm.portions()) == (58, 4)
+  expect farm.eat() == 4
+  expect farm.eat() == 0
+  expect (farm.energy, farm.portions()) == (62, 0)
+}
+
+test "a crab that's nearly full takes only what it has room for, from the fullest patches" {
+  var farm = grown(97)
+  expect farm.eat() == 3
+  expect farm.energy == 100 and sizes(farm) == [2, 3, 2, 2, 0]
+}
