@@ -1,0 +1,123 @@
+// Who holds each ledge, and how the neighbors choose where to go.
+import ./chimney { Ledge, Spot }
+import ./water { Step }
+
+// These are in a Spot's thousandths. The paces are for a millisecond.
+pub const sensing_range = 430_000
+const sideways_pace = 95
+const upward_pace = 65
+
+// A neighbor's `ledge` is none while it's out on the bare rock.
+pub data Neighbor { spot: Spot, ledge: Int? = none }
+
+pub type Colony {
+  pub readonly ledges: List<Ledge>,
+  pub readonly neighbors: List<Neighbor>,
+  pub readonly player_ledge: Int? = none,
+}
+  // No two crabs ever hold the same ledge, and a neighbor is really on the one that it holds.
+  claim every i, neighbor in @neighbors {
+    if neighbor.ledge is some(held) {
+      0 <= held < @ledges.size
+        and neighbor.spot == @ledges[held].spot
+        and @player_ledge != held
+        and every j, other in @neighbors { i == j or other.ledge != held }
+    }
+  }
+
+pub fn Colony.new(take ledges: List<Ledge>, spots: [Spot]) -> Colony {
+  claim result.neighbors.size == spots.size and result.ledges.size == ledges.size
+
+  Colony { ledges, neighbors: spots.map(spot => Neighbor { spot }) }
+}
+
+pub fn Colony.has_neighbor_on(self, ledge: Int) -> Bool {
+  @neighbors.any(neighbor => neighbor.ledge == ledge)
+}
+
+// The player takes hold of a ledge, unless a neighbor has it.
+pub fn Colony.grip(edit self, ledge: Int) -> Bool {
+  claim result == not old @has_neighbor_on(ledge)
+  claim identical(self, Colony {
+    ..old self,
+    player_ledge: if result { ledge } else { old @player_ledge },
+  })
+
+  if @has_neighbor_on(ledge) { return false }
+  @player_ledge = ledge
+  true
+}
+
+pub fn Colony.let_go(edit self) { @player_ledge = none }
+
+// Whether neighbor `who` can sense this ledge, and no other crab holds it.
+spec fn is_open(colony: Colony, who: Int, ledge: Int) -> Bool {
+  require 0 <= who < colony.neighbors.size and 0 <= ledge < colony.ledges.size
+
+  gap(colony, who, ledge) <= sensing_range
+    and colony.player_ledge != ledge
+    and every i, other in colony.neighbors { i == who or other.ledge != ledge }
+}
+
+spec fn gap(colony: Colony, who: Int, ledge: Int) -> Int {
+  require 0 <= who < colony.neighbors.size and 0 <= ledge < colony.ledges.size
+
+  (from, to) = (colony.neighbors[who].spot, colony.ledges[ledge].spot)
+  max(from.x - to.x, to.x - from.x) + max(from.y - to.y, to.y - from.y)
+}
+
+// Moves neighbor `who` toward the best free ledge that it can sense, and returns that ledge.
+// `worths` says how good each ledge is.
+pub fn Colony.move(edit self, who: Int, worths: [Int], step: Step) -> Int? {
+  require 0 <= who < @neighbors.size and worths.size == @ledges.size
+
+  // No open ledge is better than its goal, or just as good and nearer.
+  claim if result is some(goal) { 0 <= goal < @ledges.size and is_open(old self, who, goal) }
+  claim every ledge in 0..worths.size {
+    if is_open(old self, who, ledge) {
+      result is some(goal)
+        and worths[ledge] <= worths[goal]
+        and (worths[ledge] < worths[goal] or gap(old self, who, goal) <= gap(old self, who, ledge))
+    }
+  }
+
+  // It gets nearer, and holds the ledge once it's there. With nowhere to go, it stays put.
+  claim if result is some(goal) {
+    if gap(self, who, goal) == 0 {
+      @neighbors[who].ledge == goal
+    } else {
+      gap(self, who, goal) < gap(old self, who, goal) and @neighbors[who].ledge is none
+    }
+  } else {
+    identical(self, old self)
+  }
+
+  // Nobody else is moved.
+  claim identical(@ledges, old @ledges) and @player_ledge == old @player_ledge
+  claim @neighbors.size == old @neighbors.size
+  claim every i, other in @neighbors { i == who or other == (old @neighbors)[i] }
+
+  goal = try @best_ledge(@neighbors[who], worths)
+  (from, to) = (@neighbors[who].spot, @ledges[goal].spot)
+  spot = Spot {
+    x: approach(from.x, to.x, sideways_pace * step),
+    y: approach(from.y, to.y, upward_pace * step),
+  }
+
+  @neighbors[who] = Neighbor { spot, ledge: if spot == to { goal } else { none } }
+  goal
+}
+
+fn Colony.best_ledge(self, neighbor: Neighbor, worths: [Int]) -> Int? {
+  List
+    .filled_by(@ledges.size, i => i)
+    .filter(i => @ledges[i].spot.distance(neighbor.spot) <= sensing_range and @is_free(i, neighbor))
+    .max_by(i => (worths[i], -@ledges[i].spot.distance(neighbor.spot)))
+}
+
+// A neighbor's own ledge is free for it to stay on.
+fn Colony.is_free(self, ledge: Int, neighbor: Neighbor) -> Bool {
+  neighbor.ledge == ledge or (@player_ledge != ledge and not @has_neighbor_on(ledge))
+}
+
+fn approach(from: Int, to: Int, stride: Int) -> Int { from + (to - from).clamp(-stride, stride) }
