@@ -3,9 +3,9 @@ import ./chimney { Ledge, Spot }
 import ./water { Step }
 
 // These are in a Spot's thousandths. The paces are for a millisecond.
-pub const sensing_range = 430_000
-const sideways_pace = 95
-const upward_pace = 65
+pub const sensing_range = 370_000
+const sideways_pace = 110
+const upward_pace = 70
 
 // A neighbor's `ledge` is none while it's out on the bare rock.
 pub data Neighbor { spot: Spot, ledge: Int? = none }

@@ -42,5 +42,5 @@ test "the player and a neighbor can't take each other's ledges" {
 test "a neighbor walks at its own pace, and waits if it senses no ledge" {
   var colony = colony_of([at(0, 0), at(0, 2000)])
   for who in 0..2 { _ = colony.move(who, [0, 0, 1, 0], 10) }
-  expect colony.neighbors.map(neighbor => neighbor.spot) == [Spot { x: -950, y: 650 }, at(0, 2000)]
+  expect colony.neighbors.map(neighbor => neighbor.spot) == [Spot { x: -1100, y: 700 }, at(0, 2000)]
 }

@@ -1,0 +1,132 @@
+// One whole climb, from the seabed to the summit.
+import random
+import ./chimney { Ledge }
+import ./climber { Climber, Intent }
+import ./colony { Colony }
+import ./crab { Crab }
+import ./farm { Farm }
+import ./noise { mix, ramp }
+import ./pose { Pose, Reach }
+import ./sea { Sea }
+import ./vector { Vector }
+import ./water { Step }
+
+const first_energy = 50
+const neighbor_count = 11
+
+pub type Outcome = summit | overheated | starved
+
+// `neighbors` has the bodies of the colony's neighbors, in the same order. `mats` says how good
+// each ledge has been lately, from 0 to 1, which shows as a mat of bacteria on it.
+pub data Climb {
+  sea: Sea,
+  colony: Colony,
+  mats: List<F64>,
+  neighbors: List<Crab>,
+  player: Climber,
+  outcome: Outcome? = none,
+}
+
+pub fn Climb.new(seed: Int) -> Climb {
+  var rng = random.new(seed)
+  sea = Sea { tide: 1000.0 * rng.float() }
+  ledges = chimney.grow_ledges(edit rng)
+  spots = List.filled_by(neighbor_count, i => ledges[2 + i * ledges.size / neighbor_count].spot)
+  Climb {
+    sea,
+    colony: Colony(ledges, spots),
+    mats: ledges.map(ledge => quality(ledge, sea)),
+    neighbors: spots.map(spot => new_crab(spot.point())),
+    player: Climber { crab: new_crab(Vector(ledges[1].spot.point().x, 0.0)) },
+  }
+}
+
+fn new_crab(feet: Vector) -> Crab { Crab { pose: Pose { feet }, farm: Farm(first_energy) } }
+
+// A good ledge has food within reach, but isn't too hot to stand on.
+fn quality(ledge: Ledge, sea: Sea) -> F64 {
+  degrees = F64(sea.water_at(ledge.spot.point() + Vector(0.0, pose.body_height)).degrees)
+  ramp(2.0, 6.0, degrees) * ramp(30.0, 12.0, degrees)
+}
+
+pub fn Climb.meters(self) -> F64 { @player.crab.pose.feet.y / chimney.units_per_meter }
+
+pub fn Climb.eat(edit self) -> Int {
+  claim @player.crab.farm.energy == old @player.crab.farm.energy + result
+  claim @player.crab.farm.portions() == old @player.crab.farm.portions() - result
+
+  if @outcome is none { @player.crab.eat() } else { 0 }
+}
+
+pub fn Climb.advance(edit self, intent: Intent, step: Step) {
+  // Whatever the player does, no energy comes without eating.
+  claim @player.crab.farm.energy <= old @player.crab.farm.energy
+
+  @advance_scenery(step)
+  seconds = F64(step) / 1000.0
+  if @outcome is some(outcome) { return @take_last_pose(outcome, seconds) }
+
+  @player.advance(@within_strength(intent), edit @sea, edit @colony, seconds)
+  @player.crab.soak(@sea, step)
+  @outcome = outcome_for(@player)
+}
+
+// A crab with no energy can still get out of the way, but can't climb, wave or grip.
+fn Climb.within_strength(self, intent: Intent) -> Intent {
+  if @player.crab.farm.energy > 0 { return intent }
+  Intent { heading: Vector(intent.heading.x, min(0.0, intent.heading.y)) }
+}
+
+fn outcome_for(player: Climber) -> Outcome? {
+  if player.crab.pose.feet.y >= chimney.summit { return :summit }
+  if player.heat >= 1.0 { return :overheated }
+  if player.crab.farm.energy == 0 and player.crab.farm.portions() == 0 { return :starved }
+  none
+}
+
+// At the summit the crab shows off, and otherwise it droops. Its hair stays as it was.
+fn Climb.take_last_pose(edit self, outcome: Outcome, seconds: F64) {
+  edit crab = @player.crab
+  if outcome != :summit {
+    return crab.dance(edit @sea, Reach { spread: 1.9 }, 0.2, seconds)
+  }
+
+  sway = (@sea.seconds * 1.8).sin()
+  crab.pose.walk_to(crab.pose.feet.mixed(Vector(22.0 * sway, chimney.summit), 2.0 * seconds))
+  crab.dance(edit @sea, Reach { length: 0.9, spread: 0.55, is_waving: true }, -0.15 * sway, seconds)
+}
+
+// Moves everything but the player.
+pub fn Climb.advance_scenery(edit self, step: Step) {
+  seconds = F64(step) / 1000.0
+  @sea.advance(seconds)
+  for i, ledge in @colony.ledges {
+    @mats[i] = mix(@mats[i], quality(ledge, @sea), seconds / 2.0)
+  }
+
+  // A crab can't sense a slight difference, which keeps it from dithering between two ledges.
+  worths = @mats.map(mat => (mat * 3.0).to_int_clamped(0, 2))
+  for who in 0..@neighbors.size {
+    _ = @colony.move(who, worths, step)
+    @tend_neighbor(who, step)
+  }
+}
+
+// A neighbor waves for as long as it has a ledge, and eats once it has plenty.
+fn Climb.tend_neighbor(edit self, who: Int, step: Step) {
+  seconds = F64(step) / 1000.0
+  place = @colony.neighbors[who]
+  edit crab = @neighbors[who]
+  tilt = pose.tilt_for(place.spot.point() - crab.pose.feet)
+  reach = if place.ledge is none {
+    Reach { aim: 0.7 * tilt, length: 0.0, spread: 0.12 }
+  } else {
+    Reach { aim: crab.aim_at_plume(@sea), length: 0.4, is_waving: true }
+  }
+
+  crab.pose.walk_to(place.spot.point())
+  crab.dance(edit @sea, reach, tilt, seconds)
+  crab.soak(@sea, step)
+  crab.toil(seconds)
+  if crab.farm.portions() > 70 { _ = crab.eat() }
+}

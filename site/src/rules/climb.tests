@@ -1,0 +1,91 @@
+import ./verdict { Verdict }
+
+const up = Intent { heading: Vector(0.0, 1.0) }
+
+fn Climb.play(edit self, intent: Intent, time: Duration) {
+  for _ in 0..time.ms() / 25 { @advance(intent, 25) }
+}
+
+fn direction(offset: F64, slack: F64) -> F64 {
+  if offset.abs() < slack { 0.0 } else { offset.sign() }
+}
+
+// A careful player keeps to the plume's right edge. It stops to dance on any ledge there, until
+// it has as much food as it wants for that height.
+fn careful_intent(climb: Climb) -> Intent {
+  player = climb.player
+  feet = player.crab.pose.feet
+  off_edge = climb.sea.plume_x(feet.y + 40.0) + 175.0 - feet.x
+  wants_food = F64(player.crab.farm.portions()) < 25.0 + feet.y / 60.0 and feet.y < 2700.0
+  is_by_a_ledge = climb.colony.ledges.any(
+    ledge => ledge.spans(feet.x)
+      and (ledge.spot.point().y - feet.y).abs() < 20.0
+      and not climb.colony.neighbors.any(neighbor => neighbor.spot == ledge.spot)
+  )
+  dances = wants_food and is_by_a_ledge and off_edge.abs() < 40.0
+  Intent {
+    heading: Vector(direction(off_edge, 8.0), if dances { 0.0 } else { 1.0 }),
+    is_waving: dances,
+    is_gripping: dances and player.lean.abs() > 0.8,
+  }
+}
+
+fn careful_climb(seed: Int) -> Climb {
+  var climb = Climb(seed)
+  while climb.outcome is none and climb.sea.seconds < 300.0 {
+    if climb.player.crab.farm.energy < 5 { _ = climb.eat() }
+    climb.advance(careful_intent(climb), 25)
+  }
+
+  climb
+}
+
+test "a careful player gets to the summit with colorful arms, which then stay as they are" {
+  set_time_limit(120s)
+  var climb = careful_climb(each(1, 2, 3))
+  grown = climb.player.crab.farm
+  expect climb.outcome == :summit and Verdict.of(grown).colors >= 2
+
+  climb.play(Intent { is_waving: true }, 5s)
+  expect climb.eat() == 0 and climb.player.crab.farm == grown
+}
+
+test "a player who never feeds starves on the way" {
+  var climb = Climb(1)
+  climb.play(Intent { heading: Vector(1.0, 1.0) }, 20s)
+  expect climb.outcome == :starved and climb.meters() < 8.0
+}
+
+test "a player who stays in the smoke overheats" {
+  var climb = Climb(1)
+  climb.player.crab.pose.feet = Vector(0.0, 150.0)
+  climb.play(Intent {}, 6s)
+  expect climb.outcome == :overheated
+}
+
+test "a crab with no energy can't climb until it eats" {
+  var climb = Climb(1)
+  while climb.player.crab.farm.portions() < 8 { climb.advance(careful_intent(climb), 25) }
+  for _ in 0..first_energy { climb.player.crab.farm.tire() }
+  height = climb.meters()
+  climb.play(up, 500ms)
+  expect climb.meters() == height and climb.outcome is none
+  expect climb.eat() == 8
+  climb.play(up, 500ms)
+  expect climb.meters() > height
+}
+
+test "the neighbors keep to better ledges than most as the plume shifts, and grow food there" {
+  var climb = Climb(each(1, 2)), held = List<F64>(), all = List<F64>()
+  for _ in 0..30 {
+    for _ in 0..40 { climb.advance_scenery(25) }
+    for i, ledge in climb.colony.ledges {
+      all.push(quality(ledge, climb.sea))
+      if climb.colony.has_neighbor_on(i) { held.push(quality(ledge, climb.sea)) }
+    }
+  }
+
+  expect held.size > 30 * neighbor_count / 2
+  expect held.sum() / F64(held.size) > 1.5 * all.sum() / F64(all.size)
+  expect climb.neighbors.count(crab => crab.farm.portions() > 0) > neighbor_count / 2
+}
