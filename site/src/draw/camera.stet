@@ -1,0 +1,39 @@
+// Which part of the sea is on the screen.
+import ../rules/noise { mix }
+import ../rules/vector { Vector }
+
+// `screen` is the canvas's size in CSS pixels, and `scale` is how many of those make a unit.
+pub data Camera { center: Vector, scale: F64, screen: Vector }
+
+// Keeps the crab a little below the middle, and shows all of the chimney's width if there's room.
+pub fn Camera.following(crab: Vector, screen: Vector) -> Camera {
+  scale = min(screen.x / 540.0, max(screen.y / 760.0, 0.7))
+  half = screen / scale / 2.0
+  slack = max(0.0, half.x - 230.0)
+  Camera {
+    center: Vector(crab.x - crab.x.clamp(-slack, slack), max(crab.y + 0.1 * half.y, 0.45 * half.y)),
+    scale,
+    screen,
+  }
+}
+
+pub fn Camera.glide_to(edit self, goal: Camera, seconds: F64) {
+  share = if @screen == goal.screen { 1.0 - (-3.0 * seconds).exp() } else { 1.0 }
+  self = Camera {
+    ..goal,
+    center: @center.mixed(goal.center, share),
+    scale: mix(@scale, goal.scale, share),
+  }
+}
+
+// The place that a pixel shows.
+pub fn Camera.place_at(self, pixel: Vector) -> Vector {
+  @center + Vector(pixel.x - @screen.x / 2.0, @screen.y / 2.0 - pixel.y) / @scale
+}
+
+pub fn Camera.bottom_left(self) -> Vector { @place_at(Vector(0.0, @screen.y)) }
+pub fn Camera.top_right(self) -> Vector { @place_at(Vector(@screen.x, 0.0)) }
+
+pub fn Camera.shows_height(self, y: F64, margin: F64) -> Bool {
+  (y - @center.y).abs() < @screen.y / @scale / 2.0 + margin
+}

@@ -1,0 +1,36 @@
+// Draws the whole picture, from the back to the front.
+import browser
+import ../rules/climb { Climb }
+import ./abyss
+import ./camera { Camera }
+import ./paint { Pen }
+import ./plume
+import ./rock { Rock }
+
+// What's kept from one frame to the next.
+pub type Scene { rock: Rock, plume_sheet: HTMLCanvasElement }
+
+pub fn Scene.new() -> Scene {
+  Scene { rock: Rock(), plume_sheet: document.create_element("canvas") }
+}
+
+pub fn Scene.draw(edit self, pen: Pen, climb: Climb, camera: Camera) {
+  look_through(pen, camera)
+  abyss.draw_distance(pen, camera)
+  @rock.draw(pen, camera)
+  plume.draw(pen, @plume_sheet, climb.sea, camera)
+  abyss.draw_seabed(pen, climb.sea, camera)
+  abyss.draw_snow(pen, climb.sea, camera)
+}
+
+// After this the pen draws in the sea's own units, with y running up.
+fn look_through(pen: Pen, camera: Camera) {
+  sharpness = min(window.device_pixel_ratio, 2.0)
+  size = camera.screen * sharpness
+  paint.resize(pen.canvas, size.x.to_int_clamped(), size.y.to_int_clamped())
+  scale = camera.scale * sharpness
+  pen.set_transform(scale, 0, 0, -scale, size.x / 2.0, size.y / 2.0)
+  pen.translate(-camera.center.x, -camera.center.y)
+  pen.line_cap = :round
+  pen.line_join = :round
+}
