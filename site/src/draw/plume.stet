@@ -6,7 +6,7 @@ import ../rules/sea { Sample, Sea }
 import ../rules/water
 import ./camera { Camera }
 import ./paint { Bitmap, Color, Pen, color_of }
-import ../rules/vector
+import ../rules/vector { Vector }
 
 // How many units there are between samples, and how many samples there are on each side.
 const cell = 4.0
@@ -77,10 +77,7 @@ fn draw_glints(pen: Pen, sea: Sea, bottom: F64) {
   for i in 0..280 {
     risen = 1200.0 * scatter(i, 10) + sea.seconds * (40.0 + 45.0 * scatter(i, 11))
     y = bottom + (risen - bottom).floor_mod(1200.0)
-    spot = vector.Vector(
-      sea.plume_x(y) + 340.0 * (scatter(i, 12) - 0.5) + 12.0 * (risen / 30.0).sin(),
-      y,
-    )
+    spot = Vector(sea.plume_x(y) + 340.0 * (scatter(i, 12) - 0.5) + 12.0 * (risen / 30.0).sin(), y)
     strain = sea.water_at(spot).strain() else continue
     pen.fill_style = (color_of(strain) * 1.2).css(0.5 + 0.4 * (risen / 17.0).sin())
     paint.disc(pen, spot, 0.8 + 1.2 * scatter(i, 13))

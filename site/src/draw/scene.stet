@@ -3,9 +3,11 @@ import browser
 import ../rules/climb { Climb }
 import ./abyss
 import ./camera { Camera }
+import ./ledges
 import ./paint { Pen }
 import ./plume
 import ./rock { Rock }
+import ./yeti
 
 // What's kept from one frame to the next.
 pub type Scene { rock: Rock, plume_sheet: HTMLCanvasElement }
@@ -18,9 +20,26 @@ pub fn Scene.draw(edit self, pen: Pen, climb: Climb, camera: Camera) {
   look_through(pen, camera)
   abyss.draw_distance(pen, camera)
   @rock.draw(pen, camera)
+  for i, ledge in climb.colony.ledges {
+    if camera.shows_height(ledge.spot.point().y, 50.0) { ledges.draw(pen, ledge, i, climb.mats[i]) }
+  }
+
   plume.draw(pen, @plume_sheet, climb.sea, camera)
   abyss.draw_seabed(pen, climb.sea, camera)
+  draw_crabs(pen, climb, camera)
   abyss.draw_snow(pen, climb.sea, camera)
+}
+
+fn draw_crabs(pen: Pen, climb: Climb, camera: Camera) {
+  seconds = climb.sea.seconds
+  for crab in climb.neighbors {
+    if camera.shows_height(crab.pose.feet.y, 190.0) {
+      yeti.draw(pen, crab, yeti.dusky, 0.0, seconds)
+    }
+  }
+
+  paint.glow(pen, climb.player.crab.pose.body(), 95.0, yeti.ivory, 0.3)
+  yeti.draw(pen, climb.player.crab, yeti.ivory, climb.player.heat, seconds)
 }
 
 // After this the pen draws in the sea's own units, with y running up.
