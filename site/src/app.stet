@@ -1,23 +1,59 @@
 // A game in which a yeti crab dances its way up a hydrothermal chimney.
 import browser
-import ./draw/camera { Camera }
+import widgets/shortcuts
+import ./cards
+import ./controls
 import ./draw/scene { Scene }
-import ./rules/climb { Climb }
+import ./game
 import ./rules/vector { Vector }
+
+// A longer gap between frames counts as this many milliseconds.
+const longest_frame = 250
+
+type Shortcut = eat
+
+const commands = [
+  shortcuts.Command { id: Shortcut.eat, label: "Eat", keys: "e" },
+  shortcuts.Command { id: Shortcut.eat, label: "Eat while gripping", keys: "shift+e" },
+]
+
+var listener = shortcuts.Listener()
+
+fn key_down(event: KeyEvent) {
+  if not game.is_playing { return }
+  controls.key_down(event)
+  if event.repeat { return }
+  match @listener.press(event, commands) {
+    some(:eat) => game.eat()
+    none => {}
+  }
+}
 
 fn animate(canvas: HTMLCanvasElement) {
   pen = canvas.get_context("2d") else return
-  var scene = Scene(), climb = Climb(1)
+  var scene = Scene()
+  var last_frame = (await Window.next_frame()).round()
   loop {
-    _ = await Window.next_frame()
-    climb.advance_scenery(16)
+    now = (await Window.next_frame()).round()
     screen = Vector(F64(max(1, canvas.client_width)), F64(max(1, canvas.client_height)))
-    scene.draw(pen, climb, Camera.following(climb.player.crab.pose.feet, screen))
+    game.advance((now - last_frame).to_int_clamped(0, longest_frame), screen)
+    scene.draw(pen, game.climb, game.camera)
+    last_frame = now
   }
 }
 
 view Page() {
-  <main class="dark">
-    <canvas role="img" aria-label="The chimney" on.mount={await animate(element)}></canvas>
+  <main class="dark" on.keydown={key_down(event)} on.keyup={controls.key_up(event)}>
+    <canvas
+      role="img"
+      aria-label="A yeti crab on a chimney, beside a hot plume"
+      on.mount={await animate(element)}
+      on.pointerdown={controls.press_water(event)}
+      on.pointermove={controls.move_in_water(event)}
+      on.pointerup={controls.lift(event)}
+      on.pointercancel={controls.lift(event)}
+      on.contextmenu={event.prevent_default()}
+    ></canvas>
+    if game.phase == :title { <cards.Title/> }
   </main>
 }

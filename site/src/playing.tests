@@ -1,0 +1,27 @@
+// Helpers for the page's tests.
+import test_tabs { BrowserTab, css, open_tab, wait }
+
+// Frames are slow to draw in a test, so this asks for few.
+pub fn start_climbing() -> BrowserTab {
+  tab = open_tab("/")
+  tab.set_frame_rate(4)
+  tab.click("Start climbing")
+  wait(500ms)
+  tab
+}
+
+pub fn hold(tab: BrowserTab, keys: [Str], time: Duration) {
+  for key in keys { tab.key_down(key) }
+  wait(time)
+  for key in keys { tab.key_up(key) }
+}
+
+// How far across the canvas the player's shell is drawn, while it's on the seabed.
+pub fn shell_x(tab: BrowserTab) -> F64 {
+  ivory = List.filled_by(40, i => 700.0 + 10.0 * F64(i)).filter(x => {
+    color = tab.color_at(css("canvas"), x, 558.0)
+    color.r > 235 and color.b > 170
+  })
+
+  ivory.sum() / F64(ivory.size)
+}
