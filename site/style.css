@@ -19,3 +19,26 @@ canvas { width: 100%; height: 100%; display: block; touch-action: none }
 @media (pointer: coarse) {
   .for-keys { display: none }
 }
+
+/* The gauges lie over the canvas, and let presses through to it. */
+.overlay {
+  position: absolute;
+  inset: 0;
+  display: flex;
+  flex-direction: column;
+  gap: 0.6rem;
+  padding: min(1rem, 2vmin);
+  pointer-events: none;
+  user-select: none;
+  -webkit-user-select: none;
+}
+
+.overlay > header { display: flex; align-items: start; gap: 0.4rem }
+
+/* These match `color_of` in src/draw/paint.stet. */
+.strain-seafoam { --strain: #54f0b8 }
+.strain-brimstone { --strain: #ffde3c }
+.strain-blush { --strain: #ff8ac4 }
+.strain-rust { --strain: #ff9236 }
+.strain-lagoon { --strain: #42beff }
+.strain-orchid { --strain: #b676ff }

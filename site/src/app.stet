@@ -5,6 +5,7 @@ import ./cards
 import ./controls
 import ./draw/scene { Scene }
 import ./game
+import ./hud
 import ./rules/vector { Vector }
 
 // A longer gap between frames counts as this many milliseconds.
@@ -54,6 +55,17 @@ view Page() {
       on.pointercancel={controls.lift(event)}
       on.contextmenu={event.prevent_default()}
     ></canvas>
-    if game.phase == :title { <cards.Title/> }
+    if game.phase == :title { <cards.Title/> } else { <Overlay/> }
   </main>
+}
+
+view Overlay() {
+  <div class="overlay">
+    <header>
+      <hud.Gauges/>
+      <hud.Arms/>
+    </header>
+    <hud.Height/>
+    <hud.Advice/>
+  </div>
 }

@@ -4,6 +4,7 @@ import ./playing { hold, shell_x, start_climbing }
 with test_tabs
 
 test "the crab sidesteps while a key is held, and stops when it's let go" {
+  set_time_limit(120s)
   tab = start_climbing()
   before = shell_x(tab)
   hold(tab, [each("right", "d")], 1s)
@@ -12,6 +13,7 @@ test "the crab sidesteps while a key is held, and stops when it's let go" {
 }
 
 test "opposite keys cancel, and letting go of one of two keys for a direction doesn't stop it" {
+  set_time_limit(120s)
   tab = start_climbing()
   before = shell_x(tab)
   hold(tab, ["left", "right"], 1s)

@@ -25,3 +25,23 @@ pub fn shell_x(tab: BrowserTab) -> F64 {
 
   ivory.sum() / F64(ivory.size)
 }
+
+// The number that the first match begins with.
+fn figure(tab: BrowserTab, selector: Str) -> F64 {
+  text = tab.texts(css(selector))[0]
+  text.cut(' ').0.replace("%", "").to_float() else panic("{selector} has no number")
+}
+
+pub fn energy(tab: BrowserTab) -> F64 { figure(tab, ".energy dd") }
+pub fn heat(tab: BrowserTab) -> F64 { figure(tab, ".heat dd") }
+pub fn balance(tab: BrowserTab) -> F64 { figure(tab, ".balance dd") }
+pub fn portions(tab: BrowserTab) -> F64 { figure(tab, ".arms b") }
+pub fn meters(tab: BrowserTab) -> F64 { figure(tab, ".height b") }
+
+// The crab starts below a ledge. This climbs to it, and sidesteps toward the plume.
+pub fn start_on_first_ledge() -> BrowserTab {
+  tab = start_climbing()
+  hold(tab, ["up"], 2500ms)
+  hold(tab, ["left"], 250ms)
+  tab
+}

@@ -13,7 +13,7 @@ const cell = 4.0
 const half_columns = 120
 
 // Further than this from the plume's middle, nothing can grow.
-const visible_radius = 250.0
+const visible_radius = 265.0
 
 const soot = Color(12.0, 9.0, 14.0)
 const ash = Color(92.0, 80.0, 88.0)

@@ -22,7 +22,7 @@ const living_cost = 0.2
 const waving_cost = 0.2
 const clinging_cost = 1.0
 const climbing_cost = 1.6
-const gripping_cost = 1.5
+const gripping_cost = 0.9
 
 // What the player is asking for. Each part of `heading` is -1, 0 or 1. `target` is where to reach,
 // measured from the body, and without one the arms go toward the plume.

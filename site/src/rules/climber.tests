@@ -79,7 +79,7 @@ fn energy_after(intent: Intent, y: F64) -> Int {
 test "resting on a ledge is cheap, and clinging, gripping and climbing cost more" {
   expect energy_after(Intent {}, 350.0) == 48
   expect energy_after(Intent {}, 800.0) == 37
-  expect energy_after(Intent { is_gripping: true }, 350.0) == 32
+  expect energy_after(Intent { is_gripping: true }, 350.0) == 38
   expect energy_after(up, 350.0) == 20
 }
 

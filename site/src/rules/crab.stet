@@ -41,8 +41,10 @@ pub fn Crab.eat(edit self) -> Int {
   meal
 }
 
-// The bearing at which a crab reaches for the plume, if nobody tells it another.
+// The bearing that puts a crab's arms in the nearer fringe, and keeps its claws out of the smoke.
 pub fn Crab.aim_at_plume(self, sea: Sea) -> F64 {
   body = @pose.body()
-  ((sea.plume_x(body.y) - body.x) / 200.0).clamp(-1.0, 1.0).powi(3) * 1.3
+  to_middle = sea.plume_x(body.y + 60.0) - body.x
+  to_fringe = to_middle - to_middle.clamp(-110.0, 110.0)
+  (to_fringe / 120.0).clamp(-1.3, 1.3)
 }

@@ -1,11 +1,11 @@
 import ./vector { Vector }
 
 // A crab that has held out its arms toward the plume for `seconds`, from `distance` to its right.
-// The plume is kept from moving, so that only the eddies change.
+// It's low down, where one reach spans the whole fringe. The plume is kept from moving.
 fn reaching_from(distance: F64, seconds: Int, is_waving: Bool) -> Crab {
   var sea = Sea { tide: 0.0 }
   reach = Reach { aim: -1.5, length: 1.0, is_waving }
-  feet = Vector(sea.plume_x(600.0) + distance, 570.0)
+  feet = Vector(sea.plume_x(230.0) + distance, 200.0)
   var crab = Crab { pose: Pose { feet, reach }, farm: Farm(50) }
   for _ in 0..seconds * 50 {
     sea.advance(0.02)
@@ -18,7 +18,7 @@ fn reaching_from(distance: F64, seconds: Int, is_waving: Bool) -> Crab {
 }
 
 test "a crab can be bare at one shoulder, grow both strains and scorch a claw, all at once" {
-  crab = reaching_from(165.0, 30, is_waving: false)
+  crab = reaching_from(150.0, 30, is_waving: false)
   (arm, far_shoulder) = (crab.farm.patches[..8], crab.farm.patches[8])
   expect far_shoulder.portions.is_empty() and not far_shoulder.is_scorched()
   expect arm.any(patch => patch.portions == [:seafoam])
@@ -27,8 +27,8 @@ test "a crab can be bare at one shoulder, grow both strains and scorch a claw, a
 }
 
 test "waving grows food long before keeping still does" {
-  expect reaching_from(200.0, 10, is_waving: false).farm.portions() == 0
-  expect reaching_from(200.0, 10, is_waving: true).farm.portions() >= 12
+  expect reaching_from(170.0, 10, is_waving: false).farm.portions() == 0
+  expect reaching_from(170.0, 10, is_waving: true).farm.portions() >= 12
 }
 
 test "waving in cold water grows nothing" {

@@ -12,7 +12,7 @@ const waves_per_second = 1.15
 
 // What a crab wants of its arms. `aim` is a bearing, `length` runs from 0 for tucked in to 1 for
 // stretched out, and `spread` is the angle from the aim to each arm.
-pub data Reach { aim: F64 = 0.0, length: F64 = 0.25, spread: F64 = 0.3, is_waving: Bool = false }
+pub data Reach { aim: F64 = 0.0, length: F64 = 0.25, spread: F64 = 0.18, is_waving: Bool = false }
 
 // `beat` and `gait` are how far the arms and the legs have gone through their cycles, in radians.
 // `vigor` is how hard the arms are waving, and `combing` falls from 1 to 0 during a meal.

@@ -11,7 +11,7 @@ const core_degrees = 80.0
 pub const zone_height = 1000.0
 
 // How far its warmth spreads from its middle, and how far a billow can carry that.
-const warm_radius = 270.0
+const warm_radius = 380.0
 const billow_depth = 95.0
 pub const plume_radius = warm_radius + billow_depth
 pub const rising_speed = 42.0
@@ -73,7 +73,7 @@ pub fn Layer.sample(self, x: F64) -> Sample {
     nearness = 1.0 - (across * across + up * up) / (eddy_radius * eddy_radius)
     if nearness <= 0.0 { continue }
     pull = nearness * eddy.strength()
-    stir += 0.6 * pull
+    stir += 0.8 * pull
     from_x += 0.7 * up * pull * nearness * eddy.spin
     from_y -= 0.7 * across * pull * nearness * eddy.spin
   }
@@ -84,9 +84,10 @@ pub fn Layer.sample(self, x: F64) -> Sample {
   // The plume is narrow where it leaves the vent.
   spread = 0.22 + 0.78 * ramp(-60.0, 420.0, @y)
   distance = offset.abs() / spread - (billow - 0.35) * billow_depth
-  warmth = (1.0 - distance / warm_radius).clamp(0.0, 1.0)
+  closeness = (1.0 - distance / warm_radius).clamp(0.0, 1.0)
+  warmth = closeness * closeness
   Sample {
-    degrees: cold_degrees + (core_degrees - cold_degrees) * @power * warmth * warmth * warmth,
+    degrees: cold_degrees + (core_degrees - cold_degrees) * @power * warmth * warmth,
     mineral: mineral_at(from_y + (billow - 0.35) * 160.0),
     billow,
     stir: min(stir, 1.0),

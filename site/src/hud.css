@@ -1,0 +1,55 @@
+.gauges, .arms { width: 15.5rem; min-width: 0; margin: 0; padding: 0.7rem 0.9rem 0.9rem; font-size: 0.875rem }
+.gauges { display: grid; grid-template-columns: 1fr; gap: 0.5rem }
+.gauges > div { display: grid; grid-template-columns: 1fr auto; gap: 0.15rem }
+dt { color: inherit; white-space: nowrap }
+dd, b { margin: 0; font-weight: 600; font-variant-numeric: tabular-nums }
+small { opacity: 0.75 }
+.alarming { color: #ff9582 }
+
+.bar { position: relative; grid-column: 1 / -1; height: 0.45rem; border-radius: 1rem; background: #22344a }
+.bar span { position: absolute; height: 100%; border-radius: inherit; background: #fff6e4 }
+.heat .bar span, .alarming .bar span { background: #ff5c42 }
+.balance .bar { background: linear-gradient(90deg, #a8382a, #22344a 25% 75%, #a8382a) }
+.balance .bar span { top: 50%; width: 0.8rem; height: 0.8rem; translate: -50% -50% }
+
+.arms { margin-left: auto }
+.arms p { display: flex; justify-content: space-between }
+.patches { display: flex; gap: 2px; margin-top: 0.45rem }
+.patch {
+  display: flex;
+  flex: 1;
+  flex-direction: column-reverse;
+  gap: 1px;
+  height: 3.75rem;
+  border-bottom: 4px solid #53657a;
+  border-radius: 3px;
+  background: #16263a;
+}
+.patch:nth-child(8) { margin-right: 0.5rem }
+.patch i { height: calc(100% / 6 - 1px); border-radius: 2px; background: var(--strain) }
+.growing { border-color: #fff6e4; background: #263d56 }
+.scorched { border-color: #7a4a36; background: #3d261f }
+.scalded { border-color: #ff5c42; background: #6b221a }
+
+.height {
+  position: absolute;
+  inset: 27% 1rem 30% auto;
+  width: 0.4rem;
+  border-radius: 1rem;
+  background: linear-gradient(0deg, #54f0b8, #ffde3c 33.3%, #ff8ac4 33.3%, #ff9236 66.7%, #42beff 66.7%, #b676ff);
+}
+.height p { position: absolute; right: 1rem; translate: 0 50%; padding: 0.25rem 0.6rem; border-radius: 10px; font-size: 0.75rem; line-height: 1.25; text-align: right; white-space: nowrap }
+.height b { display: block; font-size: 0.9rem }
+.height p::after { content: ""; position: absolute; top: 50%; right: -1.3rem; width: 0.9rem; height: 0.9rem; translate: 0 -50%; border: 2px solid #06122a; border-radius: 50%; background: #fff6e4 }
+
+.advice { align-self: center; margin-top: auto; padding: 0.4rem 1rem; text-align: center }
+.urgent { border-color: #ff5c42; background: rgb(84 18 14 / 92%) }
+
+@media (max-width: 600px), (max-height: 520px) {
+  .gauges, .arms { gap: 0.2rem; width: 11.5rem; padding: 0.45rem 0.55rem 0.65rem; font-size: 0.72rem }
+  .advice { font-size: 0.8rem }
+}
+
+@media (max-height: 520px) {
+  .height { top: 38% }
+}

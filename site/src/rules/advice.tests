@@ -1,0 +1,30 @@
+import ./climber { Intent }
+import ./vector { Vector }
+
+// Each piece of advice that's given while the player does one thing, in the order it first comes.
+fn heard(edit climb: Climb, intent: Intent, time: Duration) -> List<Advice> {
+  var all = List<Advice>()
+  for _ in 0..time.ms() / 25 {
+    climb.advance(intent, 25)
+    if not all.has(advice_for(climb)) { all.push(advice_for(climb)) }
+  }
+
+  all
+}
+
+test "the advice follows a first dance, from the seabed to a fall" {
+  var climb = Climb(1)
+  expect advice_for(climb) == :out_of_reach
+  expect heard(edit climb, Intent { heading: Vector(0.0, 1.0) }, 2400ms) == [:clinging]
+  expect heard(edit climb, Intent {}, 500ms) == [:in_reach]
+  gentle = Intent { is_waving: true, target: Vector(-20.0, 100.0) }
+  expect heard(edit climb, gentle, 7500ms) == [:growing, :tipping, :falling]
+}
+
+test "the advice warns of cold, of hunger and of heat" {
+  var climb = Climb(1)
+  climb.player.crab.pose.feet.x = 400.0
+  expect heard(edit climb, Intent { is_gripping: true }, 30s) == [:out_of_reach, :starving]
+  climb.player.crab.pose.feet = Vector(0.0, 150.0)
+  expect heard(edit climb, Intent { is_waving: true }, 3s).ends_with([:scorching, :overheating])
+}
