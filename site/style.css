@@ -33,7 +33,7 @@ canvas { width: 100%; height: 100%; display: block; touch-action: none }
   -webkit-user-select: none;
 }
 
-.overlay > header { display: flex; align-items: start; gap: 0.4rem }
+.overlay > header { display: flex; align-items: start; gap: 0.4rem; margin-bottom: auto }
 
 /* These match `color_of` in src/draw/paint.stet. */
 .strain-seafoam { --strain: #54f0b8 }

@@ -6,6 +6,7 @@ import ./controls
 import ./draw/scene { Scene }
 import ./game
 import ./hud
+import ./pad { Pad }
 import ./rules/vector { Vector }
 
 // A longer gap between frames counts as this many milliseconds.
@@ -44,15 +45,19 @@ fn animate(canvas: HTMLCanvasElement) {
 }
 
 view Page() {
-  <main class="dark" on.keydown={key_down(event)} on.keyup={controls.key_up(event)}>
+  <main
+    class="dark"
+    on.keydown={key_down(event)}
+    on.keyup={controls.key_up(event)}
+    on.pointerup={controls.lift(event)}
+    on.pointercancel={controls.lift(event)}
+  >
     <canvas
       role="img"
       aria-label="A yeti crab on a chimney, beside a hot plume"
       on.mount={await animate(element)}
-      on.pointerdown={controls.press_water(event)}
-      on.pointermove={controls.move_in_water(event)}
-      on.pointerup={controls.lift(event)}
-      on.pointercancel={controls.lift(event)}
+      on.pointerdown={controls.press(event, controls.in_water(event))}
+      on.pointermove={controls.drag(event, controls.in_water(event))}
       on.contextmenu={event.prevent_default()}
     ></canvas>
     if game.phase == :title { <cards.Title/> } else { <Overlay/> }
@@ -67,5 +72,6 @@ view Overlay() {
     </header>
     <hud.Height/>
     <hud.Advice/>
+    <Pad/>
   </div>
 }

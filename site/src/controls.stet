@@ -16,10 +16,25 @@ table control_for(code: Str) -> Control? {
   else                        => none
 }
 
-var keys = Set<Text>()
+// A pointer can press a pixel of the canvas, the stick or a button. The stick's rim is 1 from its
+// middle.
+pub type Press = water(Vector) | stick(Vector) | button(Control)
 
-// The pixel of the canvas that each pointer is pressing. The arms go to the first.
-var presses = Map<Int, Vector>()
+fn Press.holds(self, control: Control) -> Bool {
+  match (self, control) {
+    (:water(_), :wave) => true
+    (:stick(push), :left) => push.x < -0.3
+    (:stick(push), :right) => push.x > 0.3
+    (:stick(push), :down) => push.y < -0.3
+    (:stick(push), :up) => push.y > 0.3
+    (:button(held), _) => held == control
+    else => false
+  }
+}
+
+// These go by each key's code and each pointer's id, so that letting go of one leaves the rest.
+var keys = Set<Text>()
+var presses = Map<Int, Press>()
 
 pub fn key_down(event: KeyEvent) {
   if event.ctrl or event.meta or event.alt or control_for(event.code) is none { return }
@@ -33,12 +48,18 @@ pub fn key_up(event: KeyEvent) {
   @keys.swap_remove(event.code)
 }
 
-pub fn press_water(event: PointerEvent) {
-  if event.button == 0 { @presses[event.id] = Vector(event.x, event.y) }
+pub fn in_water(event: PointerEvent) -> Press { :water(Vector(event.x, event.y)) }
+
+pub fn on_stick(event: PointerEvent) -> Press {
+  :stick(Vector(2.0 * event.x / event.width - 1.0, 1.0 - 2.0 * event.y / event.height))
 }
 
-pub fn move_in_water(event: PointerEvent) {
-  if @presses.has(event.id) { @presses[event.id] = Vector(event.x, event.y) }
+pub fn press(event: PointerEvent, pressed: Press) {
+  if event.button == 0 { @presses[event.id] = pressed }
+}
+
+pub fn drag(event: PointerEvent, pressed: Press) {
+  if @presses.has(event.id) { @presses[event.id] = pressed }
 }
 
 pub fn lift(event: PointerEvent) { @presses.retain((id, _) => id != event.id) }
@@ -49,18 +70,27 @@ pub fn release_all() {
 }
 
 pub fn is_held(control: Control) -> Bool {
-  @keys.any(code => control_for(code) == control) or (control == :wave and @presses.size > 0)
+  @keys.any(code => control_for(code) == control)
+    or @presses.any((_, pressed) => pressed.holds(control))
 }
 
 fn axis(backward: Control, forward: Control) -> F64 {
   (if is_held(forward) { 1.0 } else { 0.0 }) - (if is_held(backward) { 1.0 } else { 0.0 })
 }
 
+fn pressed_pixel() -> Vector? {
+  for _, pressed in @presses {
+    if pressed is :water(pixel) { return pixel }
+  }
+
+  none
+}
+
 // `body` is where the player's crab is.
 pub fn intent(camera: Camera, body: Vector) -> Intent {
   Intent {
     heading: Vector(axis(:left, :right), axis(:down, :up)),
-    target: @presses.values().first().map(pixel => camera.place_at(pixel) - body),
+    target: pressed_pixel().map(pixel => camera.place_at(pixel) - body),
     is_waving: is_held(:wave),
     is_gripping: is_held(:grip),
   }

@@ -1,7 +1,7 @@
 .gauges, .arms { width: 15.5rem; min-width: 0; margin: 0; padding: 0.7rem 0.9rem 0.9rem; font-size: 0.875rem }
 .gauges { display: grid; grid-template-columns: 1fr; gap: 0.5rem }
 .gauges > div { display: grid; grid-template-columns: 1fr auto; gap: 0.15rem }
-dt { color: inherit; white-space: nowrap }
+dt { color: inherit; font-size: inherit; white-space: nowrap }
 dd, b { margin: 0; font-weight: 600; font-variant-numeric: tabular-nums }
 small { opacity: 0.75 }
 .alarming { color: #ff9582 }
@@ -33,7 +33,7 @@ small { opacity: 0.75 }
 
 .height {
   position: absolute;
-  inset: 27% 1rem 30% auto;
+  inset: 30% 1rem 38% auto;
   width: 0.4rem;
   border-radius: 1rem;
   background: linear-gradient(0deg, #54f0b8, #ffde3c 33.3%, #ff8ac4 33.3%, #ff9236 66.7%, #42beff 66.7%, #b676ff);
@@ -42,7 +42,7 @@ small { opacity: 0.75 }
 .height b { display: block; font-size: 0.9rem }
 .height p::after { content: ""; position: absolute; top: 50%; right: -1.3rem; width: 0.9rem; height: 0.9rem; translate: 0 -50%; border: 2px solid #06122a; border-radius: 50%; background: #fff6e4 }
 
-.advice { align-self: center; margin-top: auto; padding: 0.4rem 1rem; text-align: center }
+.advice { align-self: center; padding: 0.4rem 1rem; text-align: center }
 .urgent { border-color: #ff5c42; background: rgb(84 18 14 / 92%) }
 
 @media (max-width: 600px), (max-height: 520px) {
@@ -51,5 +51,14 @@ small { opacity: 0.75 }
 }
 
 @media (max-height: 520px) {
-  .height { top: 38% }
+  .height { top: 50%; bottom: 31% }
+}
+
+/* Where there's room, the advice goes between the stick and the buttons. */
+@media (min-width: 720px) {
+  .advice { position: absolute; inset: auto 17.5rem 1rem 9rem; width: fit-content; margin: auto }
+}
+
+@media (min-width: 1000px) {
+  .advice { left: 17.5rem }
 }
