@@ -60,7 +60,13 @@ view Page() {
       on.pointermove={controls.drag(event, controls.in_water(event))}
       on.contextmenu={event.prevent_default()}
     ></canvas>
-    if game.phase == :title { <cards.Title/> } else { <Overlay/> }
+    if game.phase == :title {
+      <cards.Title/>
+    } else if game.climb.outcome is some(outcome) {
+      <cards.Ending outcome={outcome}/>
+    } else {
+      <Overlay/>
+    }
   </main>
 }
 

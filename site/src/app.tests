@@ -5,6 +5,6 @@ with test_tabs
 test "the page opens on a glowing vent in blue water" {
   tab = open_tab("/")
   wait(100ms)
-  (vent, water) = (tab.color_at(css("canvas"), 640.0, 534.0), tab.color_at(css("canvas"), 5.0, 5.0))
+  (vent, water) = (tab.color_at(css("canvas"), 771.0, 611.0), tab.color_at(css("canvas"), 5.0, 5.0))
   expect vent.r > 240 and water.b > 2 * water.r
 }

@@ -4,15 +4,18 @@
   left: 4vw;
   translate: 0 -50%;
   display: grid;
-  gap: 1rem;
-  width: min(26rem, 46vw);
+  gap: 1.1rem;
+  width: min(27rem, 44vw);
+  font-size: 1rem;
   max-height: calc(100% - 1.5rem);
   padding: 1.75rem;
   overflow-y: auto;
   outline: none;
 }
 
-h1, h2 { color: #fff6e4; font-weight: 600; line-height: 1.05 }
+.story > * { margin: 0 }
+
+h1, h2 { color: #fff6e4; font-family: var(--font-heading); font-weight: 600; line-height: 1.05 }
 h1 { font-size: 3.9rem }
 h1 small { color: #54f0b8; font-size: 0.55em; font-style: italic; font-weight: 400; white-space: nowrap }
 h2 { font-size: 2rem }
@@ -23,6 +26,17 @@ button { min-height: 2.75rem; font-size: 1rem }
 .instructions li { margin: 0 }
 .instructions b { color: #ffde3c }
 
+.tally { display: grid; gap: 0.3rem; margin: 0; padding: 0; list-style: none; font-variant-numeric: tabular-nums }
+.tally li { display: grid; grid-template-columns: auto 1fr auto 2.2rem; align-items: baseline; gap: 0.6rem; margin: 0 }
+.tally li::before { content: ""; width: 0.75em; height: 0.75em; border-radius: 50%; background: var(--strain, conic-gradient(#54f0b8, #ffde3c, #ff8ac4, #42beff, #54f0b8)) }
+.tally b { text-align: right }
+.tally small { color: #bccbd8 }
+.absent { opacity: 0.55 }
+.total { padding-top: 0.4rem; border-top: 1px solid #2a3c52; color: #ffde3c; font: 600 2em / 1.1 var(--font-heading); text-align: right }
+
+footer { display: flex; gap: 0.5rem }
+footer button { flex: 1 }
+
 @media (orientation: portrait) {
   .story { inset: auto 0.75rem 0.75rem; translate: none; width: auto; max-width: 30rem; max-height: 58%; margin-inline: auto }
 }
@@ -30,6 +44,7 @@ button { min-height: 2.75rem; font-size: 1rem }
 @media (max-width: 600px), (max-height: 520px) {
   .story { gap: 0.65rem; padding: 1.1rem; font-size: 0.875rem }
   .instructions { gap: 0.25rem }
+  .tally { gap: 0 }
   h1 { font-size: 2.1rem }
   h2 { font-size: 1.5rem }
 }

@@ -1,5 +1,10 @@
 // The cards that open and close a climb.
 import ./game
+import ./rules/chimney
+import ./rules/climb { Outcome }
+import ./rules/climber { comfortable_degrees }
+import ./rules/verdict { Verdict }
+import ./rules/water { Strain }
 
 pub view Title() {
   <section class="panel story">
@@ -8,7 +13,7 @@ pub view Title() {
       "You're a yeti crab, and your dinner grows on your arms. Climb the chimney, and show off your colors at the top."
     </p>
     <Instructions/>
-    <button class="primary" autofocus on.click={game.start()}>"Start climbing"</button>
+    <button class="primary" autofocus on.click={game.play()}>"Start climbing"</button>
   </section>
 }
 
@@ -33,4 +38,65 @@ view Instructions() {
       <b>"Eat"</b> <span class="for-keys">" with E"</span> " for energy, but save some to show."
     </li>
   </ul>
+}
+
+// The card takes the focus in place of its button, which a Space that's still held would press.
+pub view Ending(outcome: Outcome) {
+  <section class="panel story" tabindex="-1" autofocus>
+    match outcome {
+      :summit => <Judging/>
+      :overheated => <Loss heading="Too hot to handle">
+        "Your body warms in any water above {comfortable_degrees}°C. Reach in with your arms, and sidestep when the current brings the plume your way."
+      </Loss>
+      :starved => <Loss heading="Out of steam">
+        "You ran out of energy, with nothing on your arms to eat. Stop on ledges, and wave in the colored fringe to grow more."
+      </Loss>
+    }
+    <footer>
+      <button class="primary" on.click={game.start_over(game.random_seed())}>"New chimney"</button>
+    </footer>
+    <p class="muted">
+      if game.best_points > 0 { "Your best is {game.best_points} points. " }
+      <a href="?chimney={game.seed}" on.click={game.start_over(game.seed)}>
+        "Retry chimney {game.seed}"
+      </a>
+    </p>
+  </section>
+}
+
+view Loss(heading: Str, children: view()) {
+  <h2>{heading}</h2>
+  <p>children()</p>
+  <p>
+    "You were {game.climb.meters().to_fixed(1)} m up, of {chimney.summit / chimney.units_per_meter} m."
+  </p>
+}
+
+view Judging() {
+  live farm = game.climb.player.crab.farm
+  live judged = Verdict.of(@farm)
+
+  <hgroup>
+    <p>"You reached the summit, and your arms are…"</p>
+    <h2>{verdict.title(@judged.points())}</h2>
+  </hgroup>
+  <ul class="tally">
+    for strain in Strain.all {
+      (portions, each_worth) = (@farm.portions_of(strain), verdict.points_per_portion(strain))
+      <li class="strain-{strain.name}" class.absent={portions == 0}>
+        <span>
+          "{strain.label} "
+          <small>"{if strain.loves_heat { "hot" } else { "mild" }} {strain.mineral.name} "</small>
+        </span>
+        <small>"{portions} × {each_worth} "</small>
+        <b>{portions * each_worth}</b>
+      </li>
+    }
+    <li>
+      <span>"Colors " <small>"with {verdict.portions_for_a_color} or more "</small></span>
+      <small>"{@judged.colors} × {verdict.points_per_color} "</small>
+      <b>{@judged.color_points()}</b>
+    </li>
+  </ul>
+  <p class="total">"{@judged.points()} points"</p>
 }

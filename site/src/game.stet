@@ -1,24 +1,40 @@
 // The climb that's under way, and the camera that follows it.
+import router
+import storage
 import ./controls
 import ./draw/camera { Camera }
+import ./rules/chimney
 import ./rules/climb { Climb }
 import ./rules/vector { Vector }
+import ./rules/verdict { Verdict }
 import ./rules/water { longest_step }
 
 pub type Phase = title | climbing
 
 pub var phase = Phase.title
-pub var climb = new_climb()
+
+// An address can name the first chimney, so that a friend can climb the same one.
+pub var seed = router.query("chimney")?.to_int() else random_seed()
+pub var climb = Climb(@seed)
 pub var camera = Camera.following(Vector {}, Vector(1.0, 1.0))
 
 pub live is_playing = @phase == :climbing and @climb.outcome is none
 
-fn new_climb() -> Climb { Climb(Random.below(1_000_000)) }
+live best = storage.slot("best", 0)
+pub live best_points = @best.value
 
-pub fn start() {
-  if @phase != :title { @climb = new_climb() }
+pub fn random_seed() -> Int { Random.below(10_000) }
+
+pub fn play() {
   controls.release_all()
   @phase = :climbing
+}
+
+pub fn start_over(chosen: Int) {
+  @seed = chosen
+  @climb = Climb(chosen)
+  @camera = Camera.following(@climb.player.crab.pose.feet, @camera.screen)
+  play()
 }
 
 pub fn eat() {
@@ -31,7 +47,7 @@ pub fn advance(milliseconds: Int, screen: Vector) {
   for done in 0..milliseconds by longest_step {
     step = min(milliseconds - done, longest_step)
     match @phase {
-      :title => @climb.advance_scenery(step)
+      :title => @climb.warm_up(step)
       :climbing => @climb.advance(intent, step)
     }
   }
@@ -39,4 +55,22 @@ pub fn advance(milliseconds: Int, screen: Vector) {
   @camera.glide_to(best_view(screen), F64(milliseconds) / 1000.0)
 }
 
-fn best_view(screen: Vector) -> Camera { Camera.following(@climb.player.crab.pose.feet, screen) }
+fn best_view(screen: Vector) -> Camera {
+  feet = @climb.player.crab.pose.feet
+  if @phase == :title {
+    return Camera.beside_card(Vector(110.0, 230.0), 620.0, screen)
+  }
+
+  match @climb.outcome {
+    none => Camera.following(feet, screen)
+    some(:summit) => Camera.beside_card(Vector(0.0, chimney.summit + 75.0), 370.0, screen)
+    some(_) => Camera.beside_card(feet, 500.0, screen)
+  }
+}
+
+task keep_best_score {
+  run while @climb.outcome == :summit
+
+  points = Verdict.of(@climb.player.crab.farm).points()
+  @best.change(it => it = max(it, points))
+}

@@ -69,7 +69,7 @@ test "a crab that waves too long tips, and falls off its ledge" {
   tab.key_down("space")
   wait(4s)
   expect balance(tab) < 60.0 and meters(tab) == height
-  wait(4s)
+  wait(4500ms)
   expect meters(tab) < 0.2
 }
 

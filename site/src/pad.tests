@@ -7,7 +7,7 @@ fn start_on_phone() -> BrowserTab {
   tab = open_blank_tab()
   tab.add_touch_screen()
   tab.resize(390, 800)
-  tab.visit("/")
+  tab.visit("/?chimney=1")
   tab.set_frame_rate(4)
   tab.tap("Start climbing")
   wait(500ms)

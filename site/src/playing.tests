@@ -1,10 +1,11 @@
 // Helpers for the page's tests.
-import test_tabs { BrowserTab, css, open_tab, wait }
+import test_tabs { BrowserTab, css, open_blank_tab, wait }
 
 // Frames are slow to draw in a test, so this asks for few.
 pub fn start_climbing() -> BrowserTab {
-  tab = open_tab("/")
+  tab = open_blank_tab()
   tab.set_frame_rate(4)
+  tab.visit("/?chimney=1")
   tab.click("Start climbing")
   wait(500ms)
   tab

@@ -17,6 +17,18 @@ pub fn Camera.following(crab: Vector, screen: Vector) -> Camera {
   }
 }
 
+// Shows `span` units around `subject` in the room that a card leaves, which is to its right on a
+// wide screen and above it on a tall one.
+pub fn Camera.beside_card(subject: Vector, span: F64, screen: Vector) -> Camera {
+  (room, shift) = if screen.x > screen.y {
+    (min(0.55 * screen.x, screen.y), Vector(0.2 * screen.x, 0.0))
+  } else {
+    (min(screen.x, 0.5 * screen.y), Vector(0.0, 0.27 * screen.y))
+  }
+
+  Camera { center: subject - shift * (span / room), scale: room / span, screen }
+}
+
 pub fn Camera.glide_to(edit self, goal: Camera, seconds: F64) {
   share = if @screen == goal.screen { 1.0 - (-3.0 * seconds).exp() } else { 1.0 }
   self = Camera {

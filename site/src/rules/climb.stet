@@ -96,8 +96,19 @@ fn Climb.take_last_pose(edit self, outcome: Outcome, seconds: F64) {
   crab.dance(edit @sea, Reach { length: 0.9, spread: 0.55, is_waving: true }, -0.15 * sway, seconds)
 }
 
+// Before the climb starts, the crab just waves. That costs nothing and grows nothing.
+pub fn Climb.warm_up(edit self, step: Step) {
+  @advance_scenery(step)
+  @player.crab.dance(
+    edit @sea,
+    Reach { length: 0.5, spread: 0.4, is_waving: true },
+    0.0,
+    F64(step) / 1000.0,
+  )
+}
+
 // Moves everything but the player.
-pub fn Climb.advance_scenery(edit self, step: Step) {
+fn Climb.advance_scenery(edit self, step: Step) {
   seconds = F64(step) / 1000.0
   @sea.advance(seconds)
   for i, ledge in @colony.ledges {

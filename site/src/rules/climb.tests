@@ -12,7 +12,7 @@ fn direction(offset: F64, slack: F64) -> F64 {
 
 // A careful player keeps to the plume's right edge. It stops to dance on any ledge there, until
 // it has as much food as it wants for that height.
-fn careful_intent(climb: Climb) -> Intent {
+pub fn careful_intent(climb: Climb) -> Intent {
   player = climb.player
   feet = player.crab.pose.feet
   off_edge = climb.sea.plume_x(feet.y + 40.0) + 175.0 - feet.x
@@ -24,7 +24,7 @@ fn careful_intent(climb: Climb) -> Intent {
   )
   dances = wants_food and is_by_a_ledge and off_edge.abs() < 40.0
   Intent {
-    heading: Vector(direction(off_edge, 8.0), if dances { 0.0 } else { 1.0 }),
+    heading: Vector(direction(off_edge, 20.0), if dances { 0.0 } else { 1.0 }),
     is_waving: dances,
     is_gripping: dances and player.lean.abs() > 0.8,
   }

@@ -28,5 +28,5 @@ pub table title(points: Int) -> Str {
   30..=119  => "A Promising Fuzz"
   120..=199 => "A Fine Pair of Sleeves"
   200..=279 => "The Talk of the Chimney"
-  else      => "Prima Ballerina of the Abyss"
+  else      => "The Wonder of the Abyss"
 }

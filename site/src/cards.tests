@@ -1,0 +1,97 @@
+import test_tabs { BrowserTab, css, wait }
+import ./playing { energy, hold, meters, portions, start_climbing, start_on_first_ledge }
+import ./rules/climb { Climb, careful_intent }
+import ./rules/climber { Intent }
+import ./rules/water { Strain }
+
+with test_tabs
+
+fn keys_for(intent: Intent) -> List<Text> {
+  [
+    ("left", intent.heading.x < 0.0),
+    ("right", intent.heading.x > 0.0),
+    ("up", intent.heading.y > 0.0),
+    ("space", intent.is_waving),
+    ("shift", intent.is_gripping),
+  ]
+    .filter(((_, is_held)) => is_held)
+    .map(((key, _)) => "{key}")
+}
+
+// Plays the careful player's moves on the page and on the bare rules side by side, a frame at a
+// time, and returns the rules' climb.
+fn climb_to_summit(tab: BrowserTab) -> Climb {
+  var climb = Climb(1), held = List<Text>()
+  for _ in 0..20 { climb.advance(Intent {}, 25) }
+  tab.resize(320, 320)  // A small canvas is quicker to draw.
+  while climb.outcome is none {
+    if climb.player.crab.farm.energy < 5 {
+      _ = climb.eat()
+      tab.press("e")
+      expect energy(tab) == F64(climb.player.crab.farm.energy)
+      expect portions(tab) == F64(climb.player.crab.farm.portions())
+    }
+
+    intent = careful_intent(climb)
+    for _ in 0..10 { climb.advance(intent, 25) }
+    keys = keys_for(intent)
+    for key in held.filter(key => not keys.has(key)) { tab.key_up(key) }
+    for key in keys.filter(key => not held.has(key)) { tab.key_down(key) }
+    held = keys
+    wait(250ms)
+  }
+
+  tab.resize(1280, 800)
+  climb
+}
+
+test "the summit scores the arms that grew on the way, and keeps a new best" {
+  set_time_limit(8m)
+  tab = start_climbing()
+  tab.store(:local, "best", "170")
+  farm = climb_to_summit(tab).player.crab.farm
+  expect Strain.all.map(strain => farm.portions_of(strain)) == [32, 5, 9, 0, 7, 0]
+
+  tab.press("e")
+  wait(2s)
+  expect tab.texts(css(".tally li")) == [
+    "Seafoam mild sulfur 32 × 2 64",
+    "Brimstone hot sulfur 5 × 3 15",
+    "Blush mild iron 9 × 2 18",
+    "Rust hot iron 0 × 3 0",
+    "Lagoon mild methane 7 × 2 14",
+    "Orchid hot methane 0 × 3 0",
+    "Colors with 6 or more 3 × 20 60",
+  ]
+  expect tab.texts(css("h2, .total")) == ["A Fine Pair of Sleeves", "171 points"]
+  expect tab.texts(css(".muted")) == ["Your best is 171 points. Retry chimney 1"]
+  expect tab.stored(:local, "best") == "171"
+}
+
+test "a crab that stays in the smoke overheats, and the next climb starts afresh" {
+  set_time_limit(120s)
+  tab = start_on_first_ledge()
+  hold(tab, ["left"], 1s)
+  for key in ["shift", "space", "up"] { tab.key_down(key) }
+  wait(6s)
+  tab.key_repeat("space")
+  tab.key_up("space")
+  expect tab.is_visible("Too hot to handle") and tab.is_visible("You were 1.0 m up, of 15 m.")
+  expect tab.texts(css(".muted")) == ["Retry chimney 1"]
+
+  tab.click("Retry chimney 1")
+  wait(1s)
+  expect tab.texts(css(".gauges")) == ["Energy 50 Heat in 2°C water 0% Balance 100%"]
+  expect meters(tab) == 0.0
+}
+
+test "a crab that never feeds runs out of steam, on this chimney and on a new one" {
+  set_time_limit(120s)
+  tab = start_climbing()
+  hold(tab, ["up", "right"], 19s)
+  expect tab.is_visible("Out of steam") and tab.is_visible("You were 7.0 m up, of 15 m.")
+
+  tab.click("New chimney")
+  hold(tab, ["up", "right"], 19s)
+  expect tab.is_visible("Out of steam") and tab.attribute(css("a"), "href") != "?chimney=1"
+}
