@@ -10,11 +10,13 @@ canvas { width: 100%; height: 100%; display: block; touch-action: none }
 
 :root { --font-heading: "Iowan Old Style", "Palatino Linotype", Palatino, Georgia, serif }
 
-.panel {
+.panel, dialog {
   background: rgb(5 14 28 / 86%);
   border: 1px solid rgb(160 210 235 / 16%);
   border-radius: 16px;
 }
+
+dialog { background: #08152a }
 
 @media (pointer: coarse) {
   .for-keys { display: none }
@@ -33,7 +35,10 @@ canvas { width: 100%; height: 100%; display: block; touch-action: none }
   -webkit-user-select: none;
 }
 
-.overlay > header { display: flex; align-items: start; gap: 0.4rem; margin-bottom: auto }
+.overlay > header { display: flex; align-items: start; gap: 0.4rem }
+
+.tools { display: flex; gap: 0.4rem; margin-bottom: auto }
+.tools button { width: 2.5rem; height: 2.5rem; border-radius: 50%; pointer-events: auto }
 
 /* These match `color_of` in src/draw/paint.stet. */
 .strain-seafoam { --strain: #54f0b8 }

@@ -1,6 +1,8 @@
 // A game in which a yeti crab dances its way up a hydrothermal chimney.
 import browser
+import icons { Icon }
 import widgets/shortcuts
+import widgets/tooltips
 import ./cards
 import ./controls
 import ./draw/scene { Scene }
@@ -12,11 +14,13 @@ import ./rules/vector { Vector }
 // A longer gap between frames counts as this many milliseconds.
 const longest_frame = 250
 
-type Shortcut = eat
+type Shortcut = eat | pause
 
 const commands = [
   shortcuts.Command { id: Shortcut.eat, label: "Eat", keys: "e" },
   shortcuts.Command { id: Shortcut.eat, label: "Eat while gripping", keys: "shift+e" },
+  shortcuts.Command { id: Shortcut.pause, label: "Pause", keys: "p" },
+  shortcuts.Command { id: Shortcut.pause, label: "Pause", keys: "escape" },
 ]
 
 var listener = shortcuts.Listener()
@@ -27,6 +31,7 @@ fn key_down(event: KeyEvent) {
   if event.repeat { return }
   match @listener.press(event, commands) {
     some(:eat) => game.eat()
+    some(:pause) => game.pause()
     none => {}
   }
 }
@@ -67,6 +72,8 @@ view Page() {
     } else {
       <Overlay/>
     }
+    if game.phase == :paused { <cards.Paused/> }
+    <tooltips.Tooltips/>
   </main>
 }
 
@@ -76,6 +83,17 @@ view Overlay() {
       <hud.Gauges/>
       <hud.Arms/>
     </header>
+    <div class="tools">
+      <button
+        class="panel icon"
+        aria-label="Pause"
+        data-tip="Pause and help"
+        data-tip-keys="P"
+        on.click={game.pause()}
+      >
+        <Icon name={icons.pause}/>
+      </button>
+    </div>
     <hud.Height/>
     <hud.Advice/>
     <Pad/>

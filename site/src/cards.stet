@@ -1,4 +1,5 @@
 // The cards that open and close a climb.
+import widgets/dialog
 import ./game
 import ./rules/chimney
 import ./rules/climb { Outcome }
@@ -38,6 +39,37 @@ view Instructions() {
       <b>"Eat"</b> <span class="for-keys">" with E"</span> " for energy, but save some to show."
     </li>
   </ul>
+}
+
+pub view Paused() {
+  <dialog.Dialog aria-label="Paused" on.close={game.play()}>
+    <div class="stack" on.keydown={if event.key == "p" and not event.repeat { game.play() }}>
+      <h2>"Paused"</h2>
+      <Instructions/>
+      <p>
+        "Food grows from {water.mild}°C, and hair scorches from {water.scalding}°C. At the summit, each color with {verdict.portions_for_a_color} portions or more earns {verdict.points_per_color} extra points."
+      </p>
+      <ul class="tally">
+        for strain in Strain.all {
+          <li class="strain-{strain.name}">
+            <StrainName strain={strain}/>
+            <small>"points a portion "</small>
+            <b>{verdict.points_per_portion(strain)}</b>
+          </li>
+        }
+      </ul>
+      <footer>
+        <button on.click={game.start_over(game.seed)}>"Start over"</button>
+        <button class="primary" autofocus on.click={game.play()}>"Keep climbing"</button>
+      </footer>
+    </div>
+  </dialog.Dialog>
+}
+
+view StrainName(strain: Strain) {
+  warmth = if strain.loves_heat { "hot" } else { "mild" }
+
+  <span>"{strain.label} " <small>"{warmth} {strain.mineral.name} "</small></span>
 }
 
 // The card takes the focus in place of its button, which a Space that's still held would press.
@@ -84,10 +116,7 @@ view Judging() {
     for strain in Strain.all {
       (portions, each_worth) = (@farm.portions_of(strain), verdict.points_per_portion(strain))
       <li class="strain-{strain.name}" class.absent={portions == 0}>
-        <span>
-          "{strain.label} "
-          <small>"{if strain.loves_heat { "hot" } else { "mild" }} {strain.mineral.name} "</small>
-        </span>
+        <StrainName strain={strain}/>
         <small>"{portions} × {each_worth} "</small>
         <b>{portions * each_worth}</b>
       </li>

@@ -9,7 +9,7 @@ import ./rules/vector { Vector }
 import ./rules/verdict { Verdict }
 import ./rules/water { longest_step }
 
-pub type Phase = title | climbing
+pub type Phase = title | climbing | paused
 
 pub var phase = Phase.title
 
@@ -37,6 +37,18 @@ pub fn start_over(chosen: Int) {
   play()
 }
 
+pub fn pause() {
+  if @is_playing { @phase = :paused }
+}
+
+// The plume shouldn't catch a crab whose player is in another window.
+task pause_when_away {
+  loop {
+    await Window.wait_for(["blur", "visibilitychange"])
+    pause()
+  }
+}
+
 pub fn eat() {
   if @is_playing { _ = @climb.eat() }
 }
@@ -49,6 +61,7 @@ pub fn advance(milliseconds: Int, screen: Vector) {
     match @phase {
       :title => @climb.warm_up(step)
       :climbing => @climb.advance(intent, step)
+      :paused => {}
     }
   }
 

@@ -1,0 +1,45 @@
+import test_tabs { css, wait }
+import ./playing { energy, hold, meters, portions, start_climbing, start_on_first_ledge }
+
+with test_tabs
+
+test "nothing changes during a pause, even if the player tries to eat" {
+  set_time_limit(120s)
+  tab = start_on_first_ledge()
+  hold(tab, ["space"], 5s)
+  expect portions(tab) > 0.0
+  tab.click("Pause")
+  before = tab.texts(css(".gauges, .arms, .height"))
+  tab.press("e")
+  hold(tab, ["up"], 2s)
+  tab.click("Keep climbing")
+  expect tab.texts(css(".gauges, .arms, .height")) == before
+
+  // The focus is back on the Pause button, but Space still waves.
+  hold(tab, ["space"], 500ms)
+  expect not tab.is_visible("Paused")
+}
+
+test "the same key pauses and goes on, and a key that's let go meanwhile doesn't stick" {
+  set_time_limit(120s)
+  tab = start_climbing()
+  key = each("p", "escape")
+  tab.key_down("up")
+  wait(1s)
+  tab.press(key)
+  expect tab.is_visible("Paused")
+  tab.key_up("up")
+  tab.press(key)
+  wait(1s)
+  expect not tab.is_visible("Paused") and meters(tab) == 0.4
+}
+
+test "leaving the tab pauses the climb, which can then be started over" {
+  set_time_limit(120s)
+  tab = start_on_first_ledge()
+  tab.hide()
+  wait(1m)
+  tab.show()
+  tab.click("Start over")
+  expect (meters(tab), energy(tab)) == (0.0, 50.0)
+}
