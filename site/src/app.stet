@@ -4,6 +4,7 @@ import icons { Icon }
 import widgets/shortcuts
 import widgets/tooltips
 import ./cards
+import ./chimes
 import ./controls
 import ./draw/scene { Scene }
 import ./game
@@ -14,13 +15,14 @@ import ./rules/vector { Vector }
 // A longer gap between frames counts as this many milliseconds.
 const longest_frame = 250
 
-type Shortcut = eat | pause
+type Shortcut = eat | pause | mute
 
 const commands = [
   shortcuts.Command { id: Shortcut.eat, label: "Eat", keys: "e" },
   shortcuts.Command { id: Shortcut.eat, label: "Eat while gripping", keys: "shift+e" },
   shortcuts.Command { id: Shortcut.pause, label: "Pause", keys: "p" },
   shortcuts.Command { id: Shortcut.pause, label: "Pause", keys: "escape" },
+  shortcuts.Command { id: Shortcut.mute, label: "Mute", keys: "m" },
 ]
 
 var listener = shortcuts.Listener()
@@ -32,6 +34,7 @@ fn key_down(event: KeyEvent) {
   match @listener.press(event, commands) {
     some(:eat) => game.eat()
     some(:pause) => game.pause()
+    some(:mute) => chimes.toggle()
     none => {}
   }
 }
@@ -44,7 +47,7 @@ fn animate(canvas: HTMLCanvasElement) {
     now = (await Window.next_frame()).round()
     screen = Vector(F64(max(1, canvas.client_width)), F64(max(1, canvas.client_height)))
     game.advance((now - last_frame).to_int_clamped(0, longest_frame), screen)
-    scene.draw(pen, game.climb, game.camera)
+    scene.draw(pen, game.climb, game.flashes, game.camera)
     last_frame = now
   }
 }
@@ -92,6 +95,16 @@ view Overlay() {
         on.click={game.pause()}
       >
         <Icon name={icons.pause}/>
+      </button>
+      label = if chimes.is_muted { "Unmute" } else { "Mute" }
+      <button
+        class="panel icon"
+        aria-label={label}
+        data-tip={label}
+        data-tip-keys="M"
+        on.click={chimes.toggle()}
+      >
+        <Icon name={if chimes.is_muted { icons.volume_x } else { icons.volume_2 }}/>
       </button>
     </div>
     <hud.Height/>

@@ -1,10 +1,14 @@
 // The climb that's under way, and the camera that follows it.
 import router
 import storage
+import ./chimes
 import ./controls
 import ./draw/camera { Camera }
+import ./draw/sparks { Spark, spark_seconds }
 import ./rules/chimney
 import ./rules/climb { Climb }
+import ./rules/climber { Climber }
+import ./rules/news
 import ./rules/vector { Vector }
 import ./rules/verdict { Verdict }
 import ./rules/water { longest_step }
@@ -17,6 +21,7 @@ pub var phase = Phase.title
 pub var seed = router.query("chimney")?.to_int() else random_seed()
 pub var climb = Climb(@seed)
 pub var camera = Camera.following(Vector {}, Vector(1.0, 1.0))
+pub var flashes = List<Spark>()
 
 pub live is_playing = @phase == :climbing and @climb.outcome is none
 
@@ -27,12 +32,14 @@ pub fn random_seed() -> Int { Random.below(10_000) }
 
 pub fn play() {
   controls.release_all()
+  chimes.wake()
   @phase = :climbing
 }
 
 pub fn start_over(chosen: Int) {
   @seed = chosen
   @climb = Climb(chosen)
+  @flashes = []
   @camera = Camera.following(@climb.player.crab.pose.feet, @camera.screen)
   play()
 }
@@ -50,12 +57,24 @@ task pause_when_away {
 }
 
 pub fn eat() {
-  if @is_playing { _ = @climb.eat() }
+  if not @is_playing { return }
+  before = @climb.player
+  _ = @climb.eat()
+  announce_changes(before)
+}
+
+fn announce_changes(before: Climber) {
+  now = @climb.sea.seconds
+  changes = news.between(before, @climb.player)
+  @flashes.retain(spark => now - spark.born < spark_seconds)
+  for change in changes { @flashes.push(Spark { news: change, born: now }) }
+  chimes.play(changes)
 }
 
 // `screen` is the canvas's size.
 pub fn advance(milliseconds: Int, screen: Vector) {
-  intent = controls.intent(@camera, @climb.player.crab.pose.body())
+  before = @climb.player
+  intent = controls.intent(@camera, before.crab.pose.body())
   for done in 0..milliseconds by longest_step {
     step = min(milliseconds - done, longest_step)
     match @phase {
@@ -65,6 +84,7 @@ pub fn advance(milliseconds: Int, screen: Vector) {
     }
   }
 
+  announce_changes(before)
   @camera.glide_to(best_view(screen), F64(milliseconds) / 1000.0)
 }
 

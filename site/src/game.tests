@@ -43,3 +43,12 @@ test "leaving the tab pauses the climb, which can then be started over" {
   tab.click("Start over")
   expect (meters(tab), energy(tab)) == (0.0, 50.0)
 }
+
+test "the sound can be muted, and stays so after a reload" {
+  tab = start_climbing()
+  tab.press("m")
+  tab.reload()
+  tab.click("Start climbing")
+  tab.click("Unmute")
+  expect tab.is_visible("Mute")
+}

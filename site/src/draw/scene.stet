@@ -3,10 +3,12 @@ import browser
 import ../rules/climb { Climb }
 import ./abyss
 import ./camera { Camera }
+import ./cues
 import ./ledges
 import ./paint { Pen }
 import ./plume
 import ./rock { Rock }
+import ./sparks { Spark }
 import ./yeti
 
 // What's kept from one frame to the next.
@@ -16,7 +18,7 @@ pub fn Scene.new() -> Scene {
   Scene { rock: Rock(), plume_sheet: document.create_element("canvas") }
 }
 
-pub fn Scene.draw(edit self, pen: Pen, climb: Climb, camera: Camera) {
+pub fn Scene.draw(edit self, pen: Pen, climb: Climb, flashes: [Spark], camera: Camera) {
   look_through(pen, camera)
   abyss.draw_distance(pen, camera)
   @rock.draw(pen, camera)
@@ -26,7 +28,15 @@ pub fn Scene.draw(edit self, pen: Pen, climb: Climb, camera: Camera) {
 
   plume.draw(pen, @plume_sheet, climb.sea, camera)
   abyss.draw_seabed(pen, climb.sea, camera)
+  if climb.colony.player_ledge is some(held) {
+    cues.draw_held_ledge(pen, climb.colony.ledges[held])
+  }
+
   draw_crabs(pen, climb, camera)
+  for spark in flashes {
+    spark.draw(pen, climb.player.crab.pose.body(), climb.sea.seconds)
+  }
+
   abyss.draw_snow(pen, climb.sea, camera)
 }
 
@@ -38,7 +48,8 @@ fn draw_crabs(pen: Pen, climb: Climb, camera: Camera) {
     }
   }
 
-  paint.glow(pen, climb.player.crab.pose.body(), 95.0, yeti.ivory, 0.3)
+  cues.draw_halo(pen, climb.player)
+  if climb.outcome is none { cues.draw_balance(pen, climb.player) }
   yeti.draw(pen, climb.player.crab, yeti.ivory, climb.player.heat, seconds)
 }
 

@@ -10,7 +10,7 @@ import ./paint { Color, Pen, color_of }
 
 pub const ivory = Color(255.0, 246.0, 228.0)
 pub const dusky = Color(142.0, 156.0, 166.0)
-const boiled = Color(255.0, 92.0, 66.0)
+pub const boiled = Color(255.0, 92.0, 66.0)
 const charred = Color(74.0, 44.0, 34.0)
 const outline = "#141b28"
 
