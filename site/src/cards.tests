@@ -50,22 +50,22 @@ test "the summit scores the arms that grew on the way, and keeps a new best" {
   tab = start_climbing()
   tab.store(:local, "best", "170")
   farm = climb_to_summit(tab).player.crab.farm
-  expect Strain.all.map(strain => farm.portions_of(strain)) == [32, 5, 9, 0, 7, 0]
+  expect Strain.all.map(strain => farm.portions_of(strain)) == [32, 5, 12, 0, 8, 0]
 
   tab.press("e")
   wait(2s)
   expect tab.texts(css(".tally li")) == [
     "Seafoam mild sulfur 32 × 2 64",
     "Brimstone hot sulfur 5 × 3 15",
-    "Blush mild iron 9 × 2 18",
+    "Blush mild iron 12 × 2 24",
     "Rust hot iron 0 × 3 0",
-    "Lagoon mild methane 7 × 2 14",
+    "Lagoon mild methane 8 × 2 16",
     "Orchid hot methane 0 × 3 0",
     "Colors with 6 or more 3 × 20 60",
   ]
-  expect tab.texts(css("h2, .total")) == ["A Fine Pair of Sleeves", "171 points"]
-  expect tab.texts(css(".muted")) == ["Your best is 171 points. Retry chimney 1"]
-  expect tab.stored(:local, "best") == "171"
+  expect tab.texts(css("h2, .total")) == ["A Fine Pair of Sleeves", "179 points"]
+  expect tab.texts(css(".muted")) == ["Your best is 179 points. Retry chimney 1"]
+  expect tab.stored(:local, "best") == "179"
 }
 
 test "a crab that stays in the smoke overheats, and the next climb starts afresh" {

@@ -35,7 +35,8 @@ pub fn Spot.distance(self, other: Spot) -> Int { (@x - other.x).abs() + (@y - ot
 // `spot` is the middle of its top, where a crab stands.
 pub data Ledge { spot: Spot, half_width: F64 }
 
-pub fn Ledge.spans(self, x: F64) -> Bool { (x - @spot.point().x).abs() <= @half_width }
+// A crab can stand a little past the end, since its legs still reach.
+pub fn Ledge.spans(self, x: F64) -> Bool { (x - @spot.point().x).abs() <= @half_width + 15.0 }
 
 // Lays out rows of three and of two ledges by turns, from the bottom up.
 pub fn grow_ledges(edit rng: random.Rng) -> List<Ledge> {

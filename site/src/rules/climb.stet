@@ -12,7 +12,7 @@ import ./vector { Vector }
 import ./water { Step }
 
 const first_energy = 50
-const neighbor_count = 11
+const neighbor_count = 14
 
 pub type Outcome = summit | overheated | starved
 

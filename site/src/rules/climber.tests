@@ -26,7 +26,7 @@ test "a crab that stops near a ledge grips it, sidesteps along it, and walks off
   var scene = scene_at(300.0, 100.0)
   scene.play(up, 1s)
   expect scene.colony.player_ledge is none
-  scene.play(left, 400ms)
+  scene.play(left, 540ms)
   expect scene.colony.player_ledge == 0 and scene.feet().y == 200.0
   scene.play(left, 100ms)
   expect scene.colony.player_ledge is none
