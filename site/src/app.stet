@@ -2,6 +2,7 @@
 import browser
 import icons { Icon }
 import widgets/shortcuts
+import widgets/toasts
 import widgets/tooltips
 import ./cards
 import ./chimes
@@ -77,6 +78,7 @@ view Page() {
     }
     if game.phase == :paused { <cards.Paused/> }
     <tooltips.Tooltips/>
+    <toasts.ToastList/>
   </main>
 }
 

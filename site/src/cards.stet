@@ -1,6 +1,7 @@
 // The cards that open and close a climb.
 import widgets/dialog
 import ./game
+import ./portrait
 import ./rules/chimney
 import ./rules/climb { Outcome }
 import ./rules/climber { comfortable_degrees }
@@ -86,6 +87,9 @@ pub view Ending(outcome: Outcome) {
     }
     <footer>
       <button class="primary" on.click={game.start_over(game.random_seed())}>"New chimney"</button>
+      if outcome == :summit {
+        <button on.click={portrait.save()}>"Save a portrait"</button>
+      }
     </footer>
     <p class="muted">
       if game.best_points > 0 { "Your best is {game.best_points} points. " }

@@ -1,4 +1,4 @@
-import test_tabs { BrowserTab, css, wait }
+import test_tabs { BrowserTab, becomes_true, css, wait }
 import ./playing { energy, hold, meters, portions, start_climbing, start_on_first_ledge }
 import ./rules/climb { Climb, careful_intent }
 import ./rules/climber { Intent }
@@ -66,6 +66,11 @@ test "the summit scores the arms that grew on the way, and keeps a new best" {
   expect tab.texts(css("h2, .total")) == ["A Fine Pair of Sleeves", "179 points"]
   expect tab.texts(css(".muted")) == ["Your best is 179 points. Retry chimney 1"]
   expect tab.stored(:local, "best") == "179"
+
+  tab.click("Save a portrait")
+  expect becomes_true(10s, () => tab.downloads().size == 1)
+  picture = tab.downloads()[0]
+  expect picture.name == "yeti-crab.png" and picture.body[1..].starts_with("PNG")
 }
 
 test "a crab that stays in the smoke overheats, and the next climb starts afresh" {

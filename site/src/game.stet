@@ -96,7 +96,7 @@ fn best_view(screen: Vector) -> Camera {
 
   match @climb.outcome {
     none => Camera.following(feet, screen)
-    some(:summit) => Camera.beside_card(Vector(0.0, chimney.summit + 75.0), 370.0, screen)
+    some(:summit) => Camera.beside_card(Vector(0.0, chimney.summit + 90.0), 390.0, screen)
     some(_) => Camera.beside_card(feet, 500.0, screen)
   }
 }

@@ -1,5 +1,6 @@
 // Draws the whole picture, from the back to the front.
 import browser
+import ../rules/chimney { summit }
 import ../rules/climb { Climb }
 import ./abyss
 import ./camera { Camera }
@@ -9,6 +10,7 @@ import ./paint { Pen }
 import ./plume
 import ./rock { Rock }
 import ./sparks { Spark }
+import ./stage
 import ./yeti
 
 // What's kept from one frame to the next.
@@ -28,6 +30,11 @@ pub fn Scene.draw(edit self, pen: Pen, climb: Climb, flashes: [Spark], camera: C
 
   plume.draw(pen, @plume_sheet, climb.sea, camera)
   abyss.draw_seabed(pen, climb.sea, camera)
+  if camera.shows_height(summit, 260.0) { stage.draw(pen, climb.sea.seconds) }
+  if climb.outcome == :summit {
+    stage.draw_fireworks(pen, climb.player.crab.farm, climb.sea.seconds)
+  }
+
   if climb.colony.player_ledge is some(held) {
     cues.draw_held_ledge(pen, climb.colony.ledges[held])
   }

@@ -19,8 +19,8 @@ const hairs_per_patch = 18
 // `heat` turns the shell red, as it goes from 0 to 1.
 pub fn draw(pen: Pen, crab: Crab, color: Color, heat: F64, seconds: F64) {
   shell = color.mixed(boiled, heat)
-  draw_legs(pen, crab.pose, shell)
   for side in [-1.0, 1.0] { draw_shadow(pen, crab.pose.arm(side)) }
+  draw_legs(pen, crab.pose, shell)
   for i, patch in crab.farm.patches { draw_patch(pen, patch, hairs_of(crab, i, seconds), color) }
   for side in [-1.0, 1.0] { draw_arm(pen, crab.pose.arm(side), shell) }
   draw_body(pen, crab.pose, shell)
