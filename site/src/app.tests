@@ -1,10 +1,91 @@
-import test_tabs { css, open_tab, wait }
+// These compare the canvas with a climb that's played the same way on the bare rules.
+import test_tabs { BrowserTab, TestColor, css, open_tab, wait }
+import ./draw/camera { Camera }
+import ./playing { hold, start_climbing, start_on_first_ledge }
+import ./rules/climb { Climb, play }
+import ./rules/climber { Intent }
 
 with test_tabs
+
+// Dances on the first ledge for long enough that the camera has come to rest.
+fn dance() -> (BrowserTab, Climb) {
+  tab = start_on_first_ledge()
+  hold(tab, ["shift", "space"], 7s)
+  var climb = Climb(1)
+  play(edit climb, Intent {}, 500ms)
+  play(edit climb, Intent { heading: Vector(0.0, 1.0) }, 2500ms)
+  play(edit climb, Intent { heading: Vector(-1.0, 0.0) }, 250ms)
+  play(edit climb, Intent { is_waving: true, is_gripping: true }, 7s)
+  (tab, climb)
+}
+
+fn color_at(tab: BrowserTab, climb: Climb, spot: Vector) -> TestColor {
+  camera = Camera.following(climb.player.crab.pose.feet, Vector(1280.0, 800.0))
+  offset = (spot - camera.center) * camera.scale
+  tab.color_at(css("canvas"), 640.0 + offset.x, 400.0 - offset.y)
+}
 
 test "the page opens on a glowing vent in blue water" {
   tab = open_tab("/")
   wait(100ms)
   (vent, water) = (tab.color_at(css("canvas"), 771.0, 611.0), tab.color_at(css("canvas"), 5.0, 5.0))
   expect vent.r > 240 and water.b > 2 * water.r
+}
+
+test "the plume is drawn green where it's mild, yellow where it's hot, and dark where it scalds" {
+  set_time_limit(120s)
+  (tab, climb) = dance()
+  crabs = climb.neighbors + [climb.player.crab]
+  var seen = Set<Text>()
+  for y in [260.0, 290.0, 380.0, 410.0, 570.0] {
+    for x in -200..=200 by 10 {
+      spot = Vector(F64(x), y)
+      if crabs.any(crab => (crab.pose.on_body(0.0, 50.0) - spot).length() < 120.0) { continue }
+      TestColor { r, g, b, .. } = color_at(tab, climb, spot)
+      (band, is_right) = match climb.sea.water_at(spot).degrees {
+        10..=17 => ("mild", g > r + 20 and b > r)
+        26..=33 => ("hot", r > b + 30 and g > b + 30)
+        50..=100 => ("scalding", g < 110 and r >= g)
+        else => continue
+      }
+
+      expect (band, is_right) == (band, true)
+      seen.add(band)
+    }
+  }
+
+  expect seen.size == 3
+}
+
+test "each patch is drawn in the colors that grew on it, and each neighbor where it is" {
+  set_time_limit(120s)
+  (tab, climb) = dance()
+  crab = climb.player.crab
+  expect crab.farm.portions_of(:seafoam) > 0 and crab.farm.portions_of(:brimstone) > 0
+  for i, patch in crab.farm.patches {
+    spiral = List.filled_by(
+      150,
+      turn => crab.pose.patch_spot(i) + Vector.toward(F64(turn) * 2.4) * (6.0 + F64(turn) / 9.0),
+    )
+    for strain in patch.portions {
+      expect spiral.any(spot => {
+        TestColor { r, g, b, .. } = color_at(tab, climb, spot)
+        g > 200 and if strain == :seafoam { r < 110 and b > 160 } else { r > 230 and b < 90 }
+      })
+    }
+  }
+
+  nearby = climb.colony.neighbors.filter(neighbor => neighbor.spot.point().y < 600.0)
+  expect nearby.size > 0
+  for neighbor in nearby {
+    shell = color_at(tab, climb, neighbor.spot.point() + Vector(0.0, 22.0))
+    expect 125 < shell.r < 150 and 140 < shell.b < 175
+  }
+}
+
+test "the page survives being used at random" {
+  set_time_limit(4m)
+  tab = start_climbing()
+  tab.resize(400, 600)
+  tab.run_random_steps(30)
 }

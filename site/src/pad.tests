@@ -1,5 +1,5 @@
 import test_tabs { BrowserTab, css, open_blank_tab, wait }
-import ./playing { balance, energy, meters, portions }
+import ./playing { balance, energy, hold, meters, portions, start_on_first_ledge }
 
 with test_tabs
 
@@ -36,6 +36,17 @@ test "a phone's player can climb, wave, grip and eat, with several fingers at on
 
   tab.finger_up(finger: 2)
   expect tab.texts(css("button.held")) == ["Wave"]
+}
+
+test "a click or a tap on Eat takes just one mouthful" {
+  set_time_limit(120s)
+  tab = start_on_first_ledge()
+  hold(tab, ["shift", "space"], 10s)
+  grown = portions(tab)
+  tab.click("Eat")
+  expect portions(tab) == grown - 8.0
+  tab.tap("Eat")
+  expect portions(tab) == grown - 16.0 and grown > 16.0
 }
 
 test "a touch that's interrupted lets go of everything" {

@@ -62,6 +62,13 @@ pub fn Climb.advance(edit self, intent: Intent, step: Step) {
   // Whatever the player does, no energy comes without eating.
   claim @player.crab.farm.energy <= old @player.crab.farm.energy
 
+  // Each patch changes only by the water at its own spot. Once the climb is over, none changes.
+  claim every i, patch in (old @player).crab.farm.patches {
+    water = @sea.water_at(@player.crab.pose.patch_spot(i))
+    @player.crab.farm.patches[i]
+      == if old @outcome is none { patch.soaked(water, step) } else { patch }
+  }
+
   @advance_scenery(step)
   seconds = F64(step) / 1000.0
   if @outcome is some(outcome) { return @take_last_pose(outcome, seconds) }

@@ -2,8 +2,8 @@ import ./verdict { Verdict }
 
 const up = Intent { heading: Vector(0.0, 1.0) }
 
-fn Climb.play(edit self, intent: Intent, time: Duration) {
-  for _ in 0..time.ms() / 25 { @advance(intent, 25) }
+pub fn play(edit climb: Climb, intent: Intent, time: Duration) {
+  for _ in 0..time.ms() / 25 { climb.advance(intent, 25) }
 }
 
 fn direction(offset: F64, slack: F64) -> F64 {
@@ -46,20 +46,20 @@ test "a careful player gets to the summit with colorful arms, which then stay as
   grown = climb.player.crab.farm
   expect climb.outcome == :summit and Verdict.of(grown).colors >= 2
 
-  climb.play(Intent { is_waving: true }, 5s)
+  play(edit climb, Intent { is_waving: true }, 5s)
   expect climb.eat() == 0 and climb.player.crab.farm == grown
 }
 
 test "a player who never feeds starves on the way" {
   var climb = Climb(1)
-  climb.play(Intent { heading: Vector(1.0, 1.0) }, 20s)
+  play(edit climb, Intent { heading: Vector(1.0, 1.0) }, 20s)
   expect climb.outcome == :starved and climb.meters() < 8.0
 }
 
 test "a player who stays in the smoke overheats" {
   var climb = Climb(1)
   climb.player.crab.pose.feet = Vector(0.0, 150.0)
-  climb.play(Intent {}, 6s)
+  play(edit climb, Intent {}, 6s)
   expect climb.outcome == :overheated
 }
 
@@ -68,10 +68,10 @@ test "a crab with no energy can't climb until it eats" {
   while climb.player.crab.farm.portions() < 8 { climb.advance(careful_intent(climb), 25) }
   for _ in 0..first_energy { climb.player.crab.farm.tire() }
   height = climb.meters()
-  climb.play(up, 500ms)
+  play(edit climb, up, 500ms)
   expect climb.meters() == height and climb.outcome is none
   expect climb.eat() == 8
-  climb.play(up, 500ms)
+  play(edit climb, up, 500ms)
   expect climb.meters() > height
 }
 
