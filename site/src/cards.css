@@ -48,3 +48,7 @@ footer button { flex: 1 }
   h1 { font-size: 2.1rem }
   h2 { font-size: 1.5rem }
 }
+
+@media (orientation: landscape) and (max-height: 520px) {
+  .story { left: 0.75rem; gap: 0.45rem; width: min(27rem, 52vw); font-size: 0.8rem }
+}

@@ -24,7 +24,7 @@ view Instructions() {
     <li>
       <b>"Scuttle"</b>
       " from ledge to ledge"
-      <span class="for-keys">" with the arrow keys or WASD"</span> "."
+      <span class="for-keys">" with arrows or WASD"</span> "."
     </li>
     <li>
       <b>"Wave"</b>
@@ -34,7 +34,7 @@ view Instructions() {
     </li>
     <li>
       <b>"Grip"</b> <span class="for-keys">" with Shift"</span>
-      ", or rest, before the waving tips you off."
+      ", or rest, before waving tips you off."
     </li>
     <li>
       <b>"Eat"</b> <span class="for-keys">" with E"</span> " for energy, but save some to show."

@@ -1,4 +1,4 @@
-import test_tabs { BrowserTab, becomes_true, css, wait }
+import test_tabs { BrowserTab, becomes_true, css, open_tab, wait }
 import ./playing { energy, hold, meters, portions, start_climbing, start_on_first_ledge }
 import ./rules/climb { Climb, careful_intent }
 import ./rules/climber { Intent }
@@ -43,6 +43,14 @@ fn climb_to_summit(tab: BrowserTab) -> Climb {
 
   tab.resize(1280, 800)
   climb
+}
+
+test "the button that starts a climb isn't cut off on a phone" {
+  tab = open_tab("/")
+  (width, height) = each((390, 740), (800, 360))
+  tab.resize(width, height)
+  (card, button) = (tab.bounding_box(css(".story")), tab.bounding_box("Start climbing"))
+  expect button.y + button.height < card.y + card.height <= F64(height)
 }
 
 test "the summit scores the arms that grew on the way, and keeps a new best" {

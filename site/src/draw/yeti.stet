@@ -23,7 +23,7 @@ pub fn draw(pen: Pen, crab: Crab, color: Color, heat: F64, seconds: F64) {
   draw_legs(pen, crab.pose, shell)
   for i, patch in crab.farm.patches { draw_patch(pen, patch, hairs_of(crab, i, seconds), color) }
   for side in [-1.0, 1.0] { draw_arm(pen, crab.pose.arm(side), shell) }
-  draw_body(pen, crab.pose, shell)
+  draw_body(pen, crab.pose, shell, heat)
 }
 
 fn draw_legs(pen: Pen, pose: Pose, shell: Color) {
@@ -121,7 +121,7 @@ fn draw_arm(pen: Pen, arm: Arm, shell: Color) {
   pen.restore()
 }
 
-fn draw_body(pen: Pen, pose: Pose, shell: Color) {
+fn draw_body(pen: Pen, pose: Pose, shell: Color, heat: F64) {
   pen.save()
   pen.translate(pose.body().x, pose.body().y)
   pen.rotate(-pose.tilt)
@@ -135,11 +135,11 @@ fn draw_body(pen: Pen, pose: Pose, shell: Color) {
   sheen.add_color_stop(1, Color(shell.red * 0.9, shell.green * 0.8, shell.blue * 0.74).css())
   pen.fill_style = sheen
   pen.fill()
-  draw_face(pen, pose, shell)
+  draw_face(pen, pose, shell, heat)
   pen.restore()
 }
 
-fn draw_face(pen: Pen, pose: Pose, shell: Color) {
+fn draw_face(pen: Pen, pose: Pose, shell: Color, heat: F64) {
   for side in [-1.0, 1.0] {
     pen.begin_path()
     pen.move_to(side * 3.0, 24)
@@ -153,8 +153,9 @@ fn draw_face(pen: Pen, pose: Pose, shell: Color) {
     paint.disc(pen, Vector(side * 8.0 - 0.8, 12.0), 0.9)
   }
 
+  (frown, chew) = (ramp(0.1, 0.6, heat), (pose.combing * 3.0 * pi).sin().abs())
   pen.begin_path()
   pen.move_to(-3.5, 5)
-  pen.quadratic_curve_to(0, 1.0 - 9.0 * (pose.combing * 3.0 * pi).sin().abs(), 3.5, 5)
+  pen.quadratic_curve_to(0, 1.0 + 8.0 * frown - 9.0 * chew, 3.5, 5)
   paint.stroke(pen, outline, 1.3)
 }
