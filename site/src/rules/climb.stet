@@ -4,7 +4,7 @@ import ./chimney { Ledge }
 import ./climber { Climber, Intent }
 import ./colony { Colony }
 import ./crab { Crab }
-import ./farm { Farm }
+import ./farm { Farm, is_meal }
 import ./noise { mix, ramp }
 import ./pose { Pose, Reach }
 import ./sea { Sea }
@@ -54,6 +54,13 @@ pub fn Climb.meters(self) -> F64 { @player.crab.pose.feet.y / chimney.units_per_
 pub fn Climb.eat(edit self) -> Int {
   claim @player.crab.farm.energy == old @player.crab.farm.energy + result
   claim @player.crab.farm.portions() == old @player.crab.farm.portions() - result
+
+  // During a climb a meal is never refused, and afterward the arms are kept for the judging.
+  claim if old @outcome is none {
+    is_meal(old @player.crab.farm, @player.crab.farm)
+  } else {
+    identical(self, old self)
+  }
 
   if @outcome is none { @player.crab.eat() } else { 0 }
 }

@@ -39,14 +39,31 @@ pub fn Farm.soak(edit self, waters: [Water], step: Step) {
 // How many portions `eat` would take now.
 pub fn Farm.next_meal(self) -> Int { min(min(mouthful, @portions()), most_energy - @energy) }
 
+// One meal turns `before` into `after`. The arms lose just what the energy gains, which is eight
+// portions unless the crab runs out of food or of room.
+pub spec fn is_meal(before: Farm, after: Farm) -> Bool {
+  gain = after.energy - before.energy
+  before.portions() - after.portions() == gain
+    and 0 <= gain <= 8
+    and (gain == 8 or after.portions() == 0 or after.energy == 100)
+    and takes_fullest_tips(before.patches, after.patches)
+}
+
+// Only tips are gone, and none was taken while another patch was fuller.
+spec fn takes_fullest_tips(before: [Patch], after: [Patch]) -> Bool {
+  after.size == before.size and every i, patch in after {
+    patch.is_combed_from(before[i])
+      and if patch.portions.size < before[i].portions.size {
+        every other in after { other.portions.size <= patch.portions.size + 1 }
+      }
+  }
+}
+
 // Eats from the fullest patches, and returns the number of portions.
 pub fn Farm.eat(edit self) -> Int {
   claim @energy == old @energy + result
   claim @portions() == old @portions() - result
-
-  // A crab gets a whole mouthful, unless it runs out of food or of room.
-  claim 0 <= result <= mouthful
-  claim result == mouthful or @portions() == 0 or @energy == most_energy
+  claim is_meal(old self, self)
 
   meal = @next_meal()
   for _ in 0..meal {

@@ -33,3 +33,17 @@ test "a crab that's nearly full takes only what it has room for, from the fulles
   expect farm.eat() == 3
   expect farm.energy == 100 and sizes(farm) == [2, 3, 2, 2, 0]
 }
+
+test "a meal takes the newest colors, and leaves the older bands and the buds as they were" {
+  var farm = Farm(97)
+  for (water, steps) in [(mild, 150), (hot, 300), (Water { ..mild, mineral: :iron }, 225)] {
+    waters = List.filled_by(patch_count, i => if i == 3 or i == 12 { water } else { cold })
+    for _ in 0..steps { farm.soak(waters, 20) }
+  }
+
+  expect farm.patches[3].portions == [:seafoam, :brimstone, :blush]
+  expect farm.eat() == 3
+  expect farm.patches[3].portions == [:seafoam]
+  expect farm.patches[12].portions == [:seafoam, :brimstone]
+  expect farm.patches[3].budding() == 0.5 and farm.patches[12].budding() == 0.5
+}

@@ -86,3 +86,11 @@ fn Patch.burn(edit self, heat: Int) {
 
 // Takes off the portion at the tip.
 pub fn Patch.comb(edit self) -> Strain? { @portions.pop() }
+
+// This patch is just as `before` was, except that portions may be gone from its tip.
+pub spec fn Patch.is_combed_from(self, before: Patch) -> Bool {
+  @portions.size <= before.portions.size
+    and @bud == before.bud
+    and @scorch == before.scorch
+    and every i, strain in @portions { strain == before.portions[i] }
+}
