@@ -112,6 +112,8 @@ fn Climb.take_last_pose(edit self, outcome: Outcome, seconds: F64) {
 
 // Before the climb starts, the crab just waves. That costs nothing and grows nothing.
 pub fn Climb.warm_up(edit self, step: Step) {
+  claim @player.crab.farm == old @player.crab.farm and @outcome == old @outcome
+
   @advance_scenery(step)
   @player.crab.dance(
     edit @sea,

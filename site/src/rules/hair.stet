@@ -16,7 +16,11 @@ pub type Patch { pub readonly portions: List<Strain> = [], bud: Int = 0, scorch:
   claim @portions.size <= most_portions
   claim 0 <= @bud < portion_size and 0 <= @scorch <= worst_scorch
 
-pub fn Patch.new() -> Patch { Patch {} }
+pub fn Patch.new() -> Patch {
+  claim result.portions.is_empty() and not result.is_scorched()
+
+  Patch {}
+}
 
 // Nothing grows on a scorched patch until it has healed.
 pub fn Patch.is_scorched(self) -> Bool { @scorch >= worst_scorch / 2 }
@@ -28,6 +32,9 @@ pub fn Patch.charring(self) -> F64 { F64(@scorch) / F64(worst_scorch) }
 pub fn Patch.budding(self) -> F64 { F64(@bud) / F64(portion_size) }
 
 pub fn Patch.grows_in(self, water: Water) -> Bool {
+  claim result
+    == (8 <= water.degrees <= 39 and water.richness > 0 and @portions.size < 6 and @scorch < 30_000)
+
   water.strain() is not none and not @is_scorched() and @portions.size < most_portions
 }
 
@@ -45,6 +52,9 @@ pub fn Patch.soaked(self, water: Water, step: Step) -> Patch {
   claim if water.is_scalding() { growth(result) < growth(self) or growth(result) == 0 }
   claim if water.is_scalding() { result.scorch > @scorch or result.scorch == worst_scorch }
 
+  // A brush with the smoke never strips a patch at once.
+  claim result.portions.size >= @portions.size - 1
+
   // No other water harms it, and nothing comes from water that can't feed it.
   claim if not water.is_scalding() { result.scorch < @scorch or result.scorch == 0 }
   claim if not water.is_scalding() and not @grows_in(water) { growth(result) == growth(self) }
@@ -61,6 +71,15 @@ pub fn Patch.soaked(self, water: Water, step: Step) -> Patch {
 
   patch.scorch = max(0, @scorch - healing_rate * step)
   patch
+}
+
+// Reaching deeper into the smoke never spares the hair.
+pub proof fn hotter_water_burns_more(patch: Patch, smoke: Water, hotter: Water, step: Step) {
+  require smoke.is_scalding() and smoke.degrees < hotter.degrees
+
+  spec (burnt, worse) = (patch.soaked(smoke, step), patch.soaked(hotter, step))
+  claim growth(worse) < growth(burnt) or growth(worse) == 0
+  claim worse.scorch > burnt.scorch or worse.scorch == worst_scorch
 }
 
 fn Patch.grow(edit self, strain: Strain, amount: Int) {

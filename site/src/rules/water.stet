@@ -31,13 +31,18 @@ pub table Strain | label: Str  | mineral: Mineral | loves_heat: Bool {
 // `richness` is how much of the mineral reaches a hair.
 pub data Water { degrees: Degrees, mineral: Mineral, richness: Percent }
 
-pub fn Water.is_scalding(self) -> Bool { @degrees >= scalding }
+// The claims in this file spell out their figures, so that a slip in a constant breaks them.
+pub fn Water.is_scalding(self) -> Bool {
+  claim result == (@degrees >= 40)
+
+  @degrees >= scalding
+}
 
 // The strain that grows in this water, if any can.
 pub fn Water.strain(self) -> Strain? {
-  claim (result is not none) == (mild <= @degrees < scalding and @richness > 0)
+  claim (result is not none) == (8 <= @degrees <= 39 and @richness > 0)
   claim if result is some(strain) {
-    strain.mineral == @mineral and strain.loves_heat == (@degrees >= hot)
+    strain.mineral == @mineral and strain.loves_heat == (@degrees >= 22)
   }
 
   if @degrees < mild or @is_scalding() or @richness == 0 { return none }
