@@ -133,10 +133,8 @@ fn Climb.advance_scenery(edit self, step: Step) {
 
   // A crab can't sense a slight difference, which keeps it from dithering between two ledges.
   worths = @mats.map(mat => (mat * 3.0).to_int_clamped(0, 2))
-  for who in 0..@neighbors.size {
-    _ = @colony.move(who, worths, step)
-    @tend_neighbor(who, step)
-  }
+  @colony.move_all(worths, step)
+  for who in 0..@neighbors.size { @tend_neighbor(who, step) }
 }
 
 // A neighbor waves for as long as it has a ledge, and eats once it has plenty.

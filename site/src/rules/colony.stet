@@ -54,7 +54,7 @@ pub fn Colony.let_go(edit self) { @player_ledge = none }
 spec fn is_open(colony: Colony, who: Int, ledge: Int) -> Bool {
   require 0 <= who < colony.neighbors.size and 0 <= ledge < colony.ledges.size
 
-  gap(colony, who, ledge) <= sensing_range
+  gap(colony, who, ledge) <= 370_000
     and colony.player_ledge != ledge
     and every i, other in colony.neighbors { i == who or other.ledge != ledge }
 }
@@ -64,6 +64,16 @@ spec fn gap(colony: Colony, who: Int, ledge: Int) -> Int {
 
   (from, to) = (colony.neighbors[who].spot, colony.ledges[ledge].spot)
   max(from.x - to.x, to.x - from.x) + max(from.y - to.y, to.y - from.y)
+}
+
+// Going from `from` to `to` covers as much of the way to `goal` as a neighbor can in one step.
+spec fn is_stride(from: Spot, to: Spot, goal: Spot, step: Step) -> Bool {
+  covers(from.x, to.x, goal.x, 110 * step) and covers(from.y, to.y, goal.y, 70 * step)
+}
+
+spec fn covers(from: Int, to: Int, goal: Int, most: Int) -> Bool {
+  (from <= to <= goal or goal <= to <= from)
+    and max(to - from, from - to) == min(most, max(goal - from, from - goal))
 }
 
 // Moves neighbor `who` toward the best free ledge that it can sense, and returns that ledge.
@@ -92,6 +102,11 @@ pub fn Colony.move(edit self, who: Int, worths: [Int], step: Step) -> Int? {
     identical(self, old self)
   }
 
+  // It walks at its full pace, and never leaps.
+  claim if result is some(goal) {
+    is_stride((old @neighbors)[who].spot, @neighbors[who].spot, @ledges[goal].spot, step)
+  }
+
   // Nobody else is moved.
   claim identical(@ledges, old @ledges) and @player_ledge == old @player_ledge
   claim @neighbors.size == old @neighbors.size
@@ -106,6 +121,63 @@ pub fn Colony.move(edit self, who: Int, worths: [Int], step: Step) -> Int? {
 
   @neighbors[who] = Neighbor { spot, ledge: if spot == to { goal } else { none } }
   goal
+}
+
+// Gives every neighbor its move, one after another.
+pub fn Colony.move_all(edit self, worths: [Int], step: Step) {
+  require worths.size == @ledges.size
+
+  claim is_round(old self, self, worths, step)
+  claim identical(@ledges, old @ledges) and @player_ledge == old @player_ledge
+
+  for who in 0..@neighbors.size { _ = @move(who, worths, step) }
+}
+
+// Between `before` and `after`, each neighbor went toward the best ledge that was open at its turn,
+// or stayed put if there was none.
+pub spec fn is_round(before: Colony, after: Colony, worths: [Int], step: Step) -> Bool {
+  after.neighbors.size == before.neighbors.size
+    and worths.size == before.ledges.size
+    and every who in 0..before.neighbors.size {
+      took_turn(before, after.neighbors, who, worths, step)
+    }
+}
+
+spec fn took_turn(before: Colony, moved: [Neighbor], who: Int, worths: [Int], step: Step) -> Bool {
+  require 0 <= who < before.neighbors.size and who < moved.size
+  require worths.size == before.ledges.size
+
+  (from, to) = (before.neighbors[who], moved[who])
+  earlier = moved[..who]
+  (to == from and every ledge in 0..worths.size { not was_open(before, earlier, ledge) })
+    or any goal, ledge in before.ledges {
+      was_best(before, earlier, goal, worths)
+        and is_stride(from.spot, to.spot, ledge.spot, step)
+        and if to.spot == ledge.spot { to.ledge == goal } else { to.ledge is none }
+    }
+}
+
+// These two are about the neighbor whose turn comes next, once those in `earlier` have moved.
+spec fn was_best(before: Colony, earlier: [Neighbor], goal: Int, worths: [Int]) -> Bool {
+  require earlier.size < before.neighbors.size and 0 <= goal < worths.size
+  require worths.size == before.ledges.size
+
+  who = earlier.size
+  was_open(before, earlier, goal) and every ledge in 0..worths.size {
+    if was_open(before, earlier, ledge) {
+      worths[ledge] < worths[goal]
+        or (worths[ledge] == worths[goal] and gap(before, who, goal) <= gap(before, who, ledge))
+    }
+  }
+}
+
+spec fn was_open(before: Colony, earlier: [Neighbor], ledge: Int) -> Bool {
+  require earlier.size < before.neighbors.size and 0 <= ledge < before.ledges.size
+
+  gap(before, earlier.size, ledge) <= 370_000
+    and before.player_ledge != ledge
+    and every other in earlier { other.ledge != ledge }
+    and every i, other in before.neighbors { i <= earlier.size or other.ledge != ledge }
 }
 
 fn Colony.best_ledge(self, neighbor: Neighbor, worths: [Int]) -> Int? {

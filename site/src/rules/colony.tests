@@ -8,9 +8,7 @@ fn colony_of(spots: [Spot]) -> Colony {
 
 // Which ledge each neighbor holds after ten seconds.
 fn settle(edit colony: Colony, worths: [Int]) -> List<Int?> {
-  for _ in 0..500 {
-    for who in 0..colony.neighbors.size { _ = colony.move(who, worths, 20) }
-  }
+  for _ in 0..500 { colony.move_all(worths, 20) }
 
   colony.neighbors.map(neighbor => neighbor.ledge)
 }
@@ -43,4 +41,11 @@ test "a neighbor walks at its own pace, and waits if it senses no ledge" {
   var colony = colony_of([at(0, 0), at(0, 2000)])
   for who in 0..2 { _ = colony.move(who, [0, 0, 1, 0], 10) }
   expect colony.neighbors.map(neighbor => neighbor.spot) == [Spot { x: -1100, y: 700 }, at(0, 2000)]
+}
+
+test "of two that could reach a ledge in the same step, the first gets it and the other turns away" {
+  var colony = colony_of([at(-1, 0), at(1, 0)])
+  colony.move_all([2, 1, 0, 0], 20)
+  expect colony.neighbors
+    == [Neighbor { spot: at(0, 0), ledge: 0 }, Neighbor { spot: Spot { x: 3200, y: 0 } }]
 }
