@@ -1,11 +1,11 @@
 // One whole climb, from the seabed to the summit.
 import random
-import ./chimney { Ledge }
+import ./chimney
 import ./climber { Climber, Intent }
 import ./colony { Colony }
 import ./crab { Crab }
 import ./farm { Farm, is_meal }
-import ./noise { mix, ramp }
+import ./mats { Mat }
 import ./pose { Pose, Reach }
 import ./sea { Sea }
 import ./vector { Vector }
@@ -21,7 +21,7 @@ pub type Outcome = summit | overheated | starved
 pub data Climb {
   sea: Sea,
   colony: Colony,
-  mats: List<F64>,
+  mats: List<Mat>,
   neighbors: List<Crab>,
   player: Climber,
   outcome: Outcome? = none,
@@ -35,19 +35,13 @@ pub fn Climb.new(seed: Int) -> Climb {
   Climb {
     sea,
     colony: Colony(ledges, spots),
-    mats: ledges.map(ledge => quality(ledge, sea)),
+    mats: ledges.map(ledge => mats.quality(mats.degrees_at(ledge, sea))),
     neighbors: spots.map(spot => new_crab(spot.point())),
     player: Climber { crab: new_crab(Vector(ledges[1].spot.point().x, 0.0)) },
   }
 }
 
 fn new_crab(feet: Vector) -> Crab { Crab { pose: Pose { feet }, farm: Farm(first_energy) } }
-
-// A good ledge has food within reach, but isn't too hot to stand on.
-fn quality(ledge: Ledge, sea: Sea) -> F64 {
-  degrees = F64(sea.water_at(ledge.spot.point() + Vector(0.0, pose.body_height)).degrees)
-  ramp(2.0, 6.0, degrees) * ramp(30.0, 12.0, degrees)
-}
 
 pub fn Climb.meters(self) -> F64 { @player.crab.pose.feet.y / chimney.units_per_meter }
 
@@ -125,15 +119,12 @@ pub fn Climb.warm_up(edit self, step: Step) {
 
 // Moves everything but the player.
 fn Climb.advance_scenery(edit self, step: Step) {
-  seconds = F64(step) / 1000.0
-  @sea.advance(seconds)
+  @sea.advance(F64(step) / 1000.0)
   for i, ledge in @colony.ledges {
-    @mats[i] = mix(@mats[i], quality(ledge, @sea), seconds / 2.0)
+    @mats[i] = mats.soaked(@mats[i], mats.degrees_at(ledge, @sea), step)
   }
 
-  // A crab can't sense a slight difference, which keeps it from dithering between two ledges.
-  worths = @mats.map(mat => (mat * 3.0).to_int_clamped(0, 2))
-  @colony.move_all(worths, step)
+  @colony.move_all(@mats.map(mats.worth), step)
   for who in 0..@neighbors.size { @tend_neighbor(who, step) }
 }
 

@@ -80,8 +80,9 @@ test "the neighbors keep to better ledges than most as the plume shifts, and gro
   for _ in 0..30 {
     for _ in 0..40 { climb.advance_scenery(25) }
     for i, ledge in climb.colony.ledges {
-      all.push(quality(ledge, climb.sea))
-      if climb.colony.has_neighbor_on(i) { held.push(quality(ledge, climb.sea)) }
+      quality = mats.quality(mats.degrees_at(ledge, climb.sea))
+      all.push(quality)
+      if climb.colony.has_neighbor_on(i) { held.push(quality) }
     }
   }
 
