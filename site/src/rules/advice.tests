@@ -1,3 +1,4 @@
+import ./climb { put_player }
 import ./climber { Intent }
 import ./vector { Vector }
 
@@ -23,8 +24,8 @@ test "the advice follows a first dance, from the seabed to a fall" {
 
 test "the advice warns of cold, of hunger and of heat" {
   var climb = Climb(1)
-  climb.player.crab.pose.feet.x = 400.0
+  put_player(edit climb, Vector(400.0, 0.0))
   expect heard(edit climb, Intent { is_gripping: true }, 30s) == [:out_of_reach, :starving]
-  climb.player.crab.pose.feet = Vector(0.0, 150.0)
+  put_player(edit climb, Vector(0.0, 150.0))
   expect heard(edit climb, Intent { is_waving: true }, 3s).ends_with([:scorching, :overheating])
 }

@@ -2,8 +2,8 @@
 import random
 import ./chimney
 import ./climber { Climber, Intent }
-import ./colony { Colony }
-import ./crab { Crab }
+import ./colony { Colony, Neighbor, is_round }
+import ./crab { Crab, has_grazed }
 import ./farm { Farm, is_meal }
 import ./mats { Mat }
 import ./pose { Pose, Reach }
@@ -18,16 +18,27 @@ pub type Outcome = summit | overheated | starved
 
 // `neighbors` has the bodies of the colony's neighbors, in the same order. `mats` says how good
 // each ledge has been lately, from 0 to 1, which shows as a mat of bacteria on it.
-pub data Climb {
-  sea: Sea,
-  colony: Colony,
-  mats: List<Mat>,
-  neighbors: List<Crab>,
-  player: Climber,
-  outcome: Outcome? = none,
+// Other files can't write these fields, so the page can't change a climb except by its rules.
+pub type Climb {
+  pub readonly sea: Sea,
+  pub readonly colony: Colony,
+  pub readonly mats: List<Mat>,
+  pub readonly neighbors: List<Crab>,
+  pub readonly player: Climber,
+  pub readonly outcome: Outcome? = none,
 }
+  claim @mats.size == @colony.ledges.size and @neighbors.size == @colony.neighbors.size
+  // Each neighbor's body, which is what's drawn and soaked, is at its place in the colony.
+  claim every who, crab in @neighbors {
+    identical(crab.pose.feet, @colony.neighbors[who].spot.point())
+  }
 
 pub fn Climb.new(seed: Int) -> Climb {
+  claim result.neighbors.size == 14
+  claim every i, ledge in result.colony.ledges {
+    result.mats[i] == mats.quality(mats.degrees_at(ledge, result.sea))
+  }
+
   var rng = random.new(seed)
   sea = Sea { tide: 1000.0 * rng.float() }
   ledges = chimney.grow_ledges(edit rng)
@@ -70,7 +81,19 @@ pub fn Climb.advance(edit self, intent: Intent, step: Step) {
       == if old @outcome is none { patch.soaked(water, step) } else { patch }
   }
 
+  claim colony_follows_water(old self, self, step)
+  claim neighbors_graze(old self, self, step)
+
+  // The sea that those claims go by is the same one, a step later.
+  claim identical(@sea.tide, old @sea.tide)
+  claim identical(@sea.seconds, old @sea.seconds + F64(step) / 1000.0)
+
   @advance_scenery(step)
+  @advance_player(intent, step)
+  @feed_neighbors(step)
+}
+
+fn Climb.advance_player(edit self, intent: Intent, step: Step) {
   seconds = F64(step) / 1000.0
   if @outcome is some(outcome) { return @take_last_pose(outcome, seconds) }
 
@@ -107,6 +130,8 @@ fn Climb.take_last_pose(edit self, outcome: Outcome, seconds: F64) {
 // Before the climb starts, the crab just waves. That costs nothing and grows nothing.
 pub fn Climb.warm_up(edit self, step: Step) {
   claim @player.crab.farm == old @player.crab.farm and @outcome == old @outcome
+  claim colony_follows_water(old self, self, step)
+  claim neighbors_graze(old self, self, step)
 
   @advance_scenery(step)
   @player.crab.dance(
@@ -115,34 +140,57 @@ pub fn Climb.warm_up(edit self, step: Step) {
     0.0,
     F64(step) / 1000.0,
   )
+  @feed_neighbors(step)
+}
+
+// Each mat follows the water at its own ledge, and then every neighbor moves by the new worths.
+spec fn colony_follows_water(before: Climb, after: Climb, step: Step) -> Bool {
+  sea = before.sea.later(F64(step) / 1000.0)
+  identical(after.colony.ledges, before.colony.ledges)
+    and is_round(before.colony, after.colony, after.mats.map(mats.worth), step)
+    and every i, ledge in before.colony.ledges {
+      after.mats[i] == mats.soaked(before.mats[i], mats.degrees_at(ledge, sea), step)
+    }
+}
+
+// Every neighbor's hair is soaked where it ends the step, in the same sea as the player's.
+spec fn neighbors_graze(before: Climb, after: Climb, step: Step) -> Bool {
+  after.neighbors.size == before.neighbors.size and every who, crab in after.neighbors {
+    has_grazed(before.neighbors[who], crab, after.sea, step)
+  }
 }
 
 // Moves everything but the player.
 fn Climb.advance_scenery(edit self, step: Step) {
+  claim colony_follows_water(old self, self, step)
+
   @sea.advance(F64(step) / 1000.0)
   for i, ledge in @colony.ledges {
     @mats[i] = mats.soaked(@mats[i], mats.degrees_at(ledge, @sea), step)
   }
 
   @colony.move_all(@mats.map(mats.worth), step)
-  for who in 0..@neighbors.size { @tend_neighbor(who, step) }
+  for who, place in @colony.neighbors {
+    tend_neighbor(edit @neighbors[who], place, edit @sea, step)
+  }
 }
 
-// A neighbor waves for as long as it has a ledge, and eats once it has plenty.
-fn Climb.tend_neighbor(edit self, who: Int, step: Step) {
+// A neighbor waves for as long as it has a ledge.
+fn tend_neighbor(edit crab: Crab, place: Neighbor, edit sea: Sea, step: Step) {
   seconds = F64(step) / 1000.0
-  place = @colony.neighbors[who]
-  edit crab = @neighbors[who]
   tilt = pose.tilt_for(place.spot.point() - crab.pose.feet)
   reach = if place.ledge is none {
     Reach { aim: 0.7 * tilt, length: 0.0, spread: 0.12 }
   } else {
-    Reach { aim: crab.aim_at_plume(@sea), length: 0.4, is_waving: true }
+    Reach { aim: crab.aim_at_plume(sea), length: 0.4, is_waving: true }
   }
 
   crab.pose.walk_to(place.spot.point())
-  crab.dance(edit @sea, reach, tilt, seconds)
-  crab.soak(@sea, step)
-  crab.toil(seconds)
-  if crab.farm.portions() > 70 { _ = crab.eat() }
+  crab.dance(edit sea, reach, tilt, seconds)
+}
+
+fn Climb.feed_neighbors(edit self, step: Step) {
+  claim neighbors_graze(old self, self, step)
+
+  for edit crab in @neighbors { crab.graze(@sea, step) }
 }

@@ -1,3 +1,4 @@
+import ./hair { Patch }
 import ./verdict { Verdict }
 
 const up = Intent { heading: Vector(0.0, 1.0) }
@@ -5,6 +6,8 @@ const up = Intent { heading: Vector(0.0, 1.0) }
 pub fn play(edit climb: Climb, intent: Intent, time: Duration) {
   for _ in 0..time.ms() / 25 { climb.advance(intent, 25) }
 }
+
+pub fn put_player(edit climb: Climb, feet: Vector) { climb.player.crab.pose.feet = feet }
 
 fn direction(offset: F64, slack: F64) -> F64 {
   if offset.abs() < slack { 0.0 } else { offset.sign() }
@@ -58,7 +61,7 @@ test "a player who never feeds starves on the way" {
 
 test "a player who stays in the smoke overheats" {
   var climb = Climb(1)
-  climb.player.crab.pose.feet = Vector(0.0, 150.0)
+  put_player(edit climb, Vector(0.0, 150.0))
   play(edit climb, Intent {}, 6s)
   expect climb.outcome == :overheated
 }
@@ -78,7 +81,7 @@ test "a crab with no energy can't climb until it eats" {
 test "the neighbors keep to better ledges than most as the plume shifts, and grow food there" {
   var climb = Climb(each(1, 2)), held = List<F64>(), all = List<F64>()
   for _ in 0..30 {
-    for _ in 0..40 { climb.advance_scenery(25) }
+    for _ in 0..40 { climb.warm_up(25) }
     for i, ledge in climb.colony.ledges {
       quality = mats.quality(mats.degrees_at(ledge, climb.sea))
       all.push(quality)
@@ -89,4 +92,30 @@ test "the neighbors keep to better ledges than most as the plume shifts, and gro
   expect held.size > 30 * neighbor_count / 2
   expect held.sum() / F64(held.size) > 1.5 * all.sum() / F64(all.size)
   expect climb.neighbors.count(crab => crab.farm.portions() > 0) > neighbor_count / 2
+}
+
+fn portions_on(patches: [Patch]) -> Int { patches.sum(patch => patch.portions.size) }
+
+// The claims say when a neighbor eats. This shows that in a real climb it comes to that.
+test "the neighbors grow hair in the water that they're in, and go on eating what they can spare" {
+  set_time_limit(120s)
+  var climb = Climb(1), eaten = List.filled(neighbor_count, 0)
+  for _ in 0..3000 {
+    before = climb.neighbors
+    climb.warm_up(25)
+    for who, crab in climb.neighbors {
+      var soaked = copy before[who].farm.patches
+      for i in 0..soaked.size {
+        soaked[i] = soaked[i].soaked(climb.sea.water_at(crab.pose.patch_spot(i)), 25)
+      }
+
+      if portions_on(soaked) <= 70 { expect crab.farm.patches == soaked }
+      expect portions_on(crab.farm.patches) <= 70 or crab.farm.energy == 100
+      eaten[who] += portions_on(soaked) - portions_on(crab.farm.patches)
+    }
+  }
+
+  // Several have had more than one meal. The others have used up the energy that they began with.
+  expect eaten.count(portions => portions > 8) >= 3
+  for who, crab in climb.neighbors { expect eaten[who] > 0 or crab.farm.energy == 0 }
 }

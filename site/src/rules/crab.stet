@@ -1,8 +1,10 @@
 // What the player and the neighbors have in common.
-import ./farm { Farm, patch_count }
+import ./farm { Farm, is_meal, patch_count }
 import ./pose { Pose, Reach }
 import ./sea { Sea }
 import ./water { Step }
+
+const plenty = 70
 
 // `weariness` is the part of a portion that has been used up, and not yet taken from the energy.
 pub data Crab { pose: Pose, farm: Farm, weariness: F64 = 0.0 }
@@ -35,10 +37,48 @@ pub fn Crab.toil(edit self, portions: F64) {
   }
 }
 
+// The crab has had one meal. It may have begun to comb its arms, but hasn't otherwise moved.
+spec fn has_eaten(before: Crab, after: Crab) -> Bool {
+  is_meal(before.farm, after.farm)
+    and (identical(after.pose, before.pose)
+      or (before.pose.combing == 0.0
+        and identical(after.pose, Pose { ..before.pose, combing: 1.0 })))
+}
+
 pub fn Crab.eat(edit self) -> Int {
+  claim has_eaten(old self, self)
+
   meal = @farm.eat()
   if meal > 0 and @pose.combing == 0.0 { @pose.combing = 1.0 }
   meal
+}
+
+// A neighbor feeds itself. It uses up a portion a second, and eats once it has plenty.
+pub fn Crab.graze(edit self, sea: Sea, step: Step) {
+  claim has_grazed(old self, self, sea, step)
+
+  @soak(sea, step)
+  @toil(F64(step) / 1000.0)
+  if @farm.portions() > plenty { _ = @eat() }
+}
+
+// Each patch was soaked at its own spot, and then the crab ate just if it had over 70 portions.
+pub spec fn has_grazed(before: Crab, after: Crab, sea: Sea, step: Step) -> Bool {
+  any unfed: Crab {
+    is_soaked(before, unfed, sea, step)
+      and unfed.farm.energy == energy_left(before, F64(step) / 1000.0)
+      and if unfed.farm.portions() > 70 { has_eaten(unfed, after) } else { identical(after, unfed) }
+  }
+}
+
+spec fn is_soaked(before: Crab, after: Crab, sea: Sea, step: Step) -> Bool {
+  every i, patch in before.farm.patches {
+    after.farm.patches[i] == patch.soaked(sea.water_at(after.pose.patch_spot(i)), step)
+  }
+}
+
+spec fn energy_left(crab: Crab, effort: F64) -> Int {
+  if crab.weariness + effort >= 1.0 { max(0, crab.farm.energy - 1) } else { crab.farm.energy }
 }
 
 // The bearing that puts a crab's arms in the nearer fringe, and keeps its claws out of the smoke.

@@ -17,7 +17,9 @@ pub type Farm { pub readonly patches: List<Patch>, pub readonly energy: Energy }
   claim @patches.size == patch_count
 
 pub fn Farm.new(energy: Energy) -> Farm {
-  Farm { patches: List.filled(patch_count, Patch()), energy }
+  claim result.energy == energy and result.portions() == 0
+
+  Farm { patches: [Patch(); patch_count].list(), energy }
 }
 
 pub fn Farm.portions(self) -> Int { @patches.sum(patch => patch.portions.size) }

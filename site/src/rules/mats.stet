@@ -34,9 +34,14 @@ pub fn soaked(mat: Mat, degrees: Degrees, step: Step) -> Mat {
   // Each millisecond closes a 2,000th of its gap to the water's quality, give or take rounding.
   spec gap_left = (quality(degrees) - mat) * (1.0 - F64(step) / 2000.0)
   claim (quality(degrees) - result - gap_left).abs() <= 1e-12
+  claim never panics
 
-  // The prover can't rule out that rounding takes a vanishing mat below 0.
-  max(0.0, mix(mat, quality(degrees), F64(step) / 1000.0 / 2.0))
+  nearer = mix(mat, quality(degrees), F64(step) / 1000.0 / 2.0)
+
+  // The prover can't rule out that rounding takes a mat just past 0 or 1.
+  prove -1e-13 <= nearer <= 1.0 + 1e-13
+  prove (quality(degrees) - nearer - gap_left).abs() <= 1e-13
+  nearer.clamp(0.0, 1.0)
 }
 
 // A crab can't sense a slight difference, which keeps it from dithering between two ledges.

@@ -37,6 +37,13 @@ pub fn Sea.advance(edit self, seconds: F64) {
   @eddies.retain(eddy => eddy.age < eddy_seconds)
 }
 
+// This sea after `seconds`. It's for claims, which can't call a function that edits.
+pub fn Sea.later(self, seconds: F64) -> Sea {
+  var sea = self
+  sea.advance(seconds)
+  sea
+}
+
 // How far the current had carried the water to the right, `ago` seconds back, from -1 to 1.
 pub fn Sea.drift(self, ago: F64 = 0.0) -> F64 {
   time = @seconds - ago + @tide
