@@ -38,6 +38,7 @@ fn careful_climb(seed: Int) -> Climb {
   while climb.outcome is none and climb.sea.seconds < 300.0 {
     if climb.player.crab.farm.energy < 5 { _ = climb.eat() }
     climb.advance(careful_intent(climb), 25)
+    expect_sound_player(climb)
   }
 
   climb
@@ -118,4 +119,67 @@ test "the neighbors grow hair in the water that they're in, and go on eating wha
   // Several have had more than one meal. The others have used up the energy that they began with.
   expect eaten.count(portions => portions > 8) >= 3
   for who, crab in climb.neighbors { expect eaten[who] > 0 or crab.farm.energy == 0 }
+}
+
+type Push = Int where -1 <= it <= 1
+type Frames = Int where 1 <= it <= 200
+
+// What a player holds down for a while, after pressing Eat or not.
+data Move {
+  eats: Bool,
+  across: Push,
+  upward: Push,
+  target: (i8, i8)?,
+  is_waving: Bool,
+  is_gripping: Bool,
+  frames: Frames,
+  step: Step,
+}
+
+type Moves = List<Move> where it.size <= 8
+
+fn Move.intent(self) -> Intent {
+  Intent {
+    heading: Vector(F64(@across), F64(@upward)),
+    target: @target.map(((x, y)) => Vector(F64(x), F64(y))),
+    is_waving: @is_waving,
+    is_gripping: @is_gripping,
+  }
+}
+
+// These are the facts about floats that the claims take for granted. A NaN fails each of them.
+fn expect_sound_player(climb: Climb) {
+  (player, feet) = (climb.player, climb.player.crab.pose.feet)
+  expect chimney.on_rock(feet) == feet
+  expect 0.0 <= player.heat <= 1.0 and player.lean.abs() <= 1.0
+  expect 0.0 <= player.crab.weariness < 1.0
+  for i, water in player.crab.waters(climb.sea) {
+    expect (player.crab.pose.patch_spot(i) - feet).length() < 170.0
+    expect 2 <= water.degrees <= 80 and water.richness >= 12
+  }
+
+  // The player keeps the neighbors off a ledge only while it's really there.
+  if climb.colony.player_ledge is some(held) {
+    ledge = climb.colony.ledges[held]
+    apart = feet - ledge.spot.point()
+    expect apart.x.abs() <= ledge.half_width + 15.0 and apart.y.abs() <= 34.0
+    expect not player.is_falling()
+  }
+}
+
+test "whatever the player does, it stays on the rock, and holds only a ledge that it's at" (
+  seed: Int,
+  first_ledge: u8,
+  moves: Moves,
+) {
+  set_time_limit(120s)
+  var climb = Climb(seed)
+  put_player(edit climb, climb.colony.ledges[first_ledge % climb.colony.ledges.size].spot.point())
+  for move in moves {
+    if move.eats { _ = climb.eat() }
+    for _ in 0..move.frames {
+      climb.advance(move.intent(), move.step)
+      expect_sound_player(climb)
+    }
+  }
 }
