@@ -84,6 +84,13 @@ pub fn Climb.advance(edit self, intent: Intent, step: Step) {
   claim colony_follows_water(old self, self, step)
   claim neighbors_graze(old self, self, step)
 
+  // A climb ends as soon as it should and no sooner, and then its result stands.
+  claim if old @outcome is none {
+    is_outcome_of(@player, @outcome)
+  } else {
+    @outcome == old @outcome and @player.crab.farm == old @player.crab.farm
+  }
+
   // The sea that those claims go by is the same one, a step later.
   claim identical(@sea.tide, old @sea.tide)
   claim identical(@sea.seconds, old @sea.seconds + F64(step) / 1000.0)
@@ -106,6 +113,20 @@ fn Climb.advance_player(edit self, intent: Intent, step: Step) {
 fn Climb.within_strength(self, intent: Intent) -> Intent {
   if @player.crab.farm.energy > 0 { return intent }
   Intent { heading: Vector(intent.heading.x, min(0.0, intent.heading.y)) }
+}
+
+// A crab that gets to the summit has won, however hot or hungry it is.
+spec fn is_outcome_of(player: Climber, outcome: Outcome?) -> Bool {
+  is_on_top = player.crab.pose.feet.y >= 3000.0
+  is_too_hot = player.heat >= 1.0
+  has_nothing = player.crab.farm.energy == 0
+    and every patch in player.crab.farm.patches { patch.portions.is_empty() }
+  match outcome {
+    some(:summit) => is_on_top
+    some(:overheated) => is_too_hot and not is_on_top
+    some(:starved) => has_nothing and not is_on_top
+    none => not (is_on_top or is_too_hot or has_nothing)
+  }
 }
 
 fn outcome_for(player: Climber) -> Outcome? {

@@ -79,6 +79,16 @@ test "a crab with no energy can't climb until it eats" {
   expect climb.meters() > height
 }
 
+test "a crab with no energy can't wave or grip, but can still get out of the way" {
+  var climb = Climb(1)
+  while climb.player.crab.farm.portions() < 8 { climb.advance(careful_intent(climb), 25) }
+  for _ in 0..first_energy { climb.player.crab.farm.tire() }
+  start = climb.player.crab.pose.feet
+  play(edit climb, Intent { heading: Vector(1.0, -1.0), is_waving: true, is_gripping: true }, 1s)
+  expect (climb.player.crab.pose.feet - start - Vector(135.0, -78.0)).length() < 0.001
+  expect not climb.player.crab.pose.reach.is_waving and climb.outcome is none
+}
+
 test "the neighbors keep to better ledges than most as the plume shifts, and grow food there" {
   var climb = Climb(each(1, 2)), held = List<F64>(), all = List<F64>()
   for _ in 0..30 {

@@ -90,3 +90,17 @@ test "the body warms on a dash through the plume, and cools beyond it" {
   scene.play(left, 5s)
   expect scene.climber.heat == 0.0
 }
+
+test "the body warms just where the water around it is above 14°C, and cools where it's below" {
+  var seen = Set<Int>()
+  for x in 0..300 {
+    var scene = scene_at(F64(x), 800.0)
+    scene.climber.heat = 0.5
+    degrees = scene.sea.water_at(Vector(F64(x), 827.0)).degrees
+    scene.play(Intent {}, 20ms)
+    expect (scene.climber.heat > 0.5, scene.climber.heat < 0.5) == (degrees > 14, degrees < 14)
+    seen.add(degrees)
+  }
+
+  expect seen.has(13) and seen.has(14) and seen.has(15)
+}
