@@ -81,6 +81,28 @@ test "the summit scores the arms that grew on the way, and keeps a new best" {
   expect picture.name == "yeti-crab.png" and picture.body[1..].starts_with("PNG")
 }
 
+test "a lower score leaves the best alone, even one that this tab hasn't heard of" {
+  set_time_limit(8m)
+  tab = start_climbing()
+  tab.store(:local, "best", "180", is_heard: false)
+  _ = climb_to_summit(tab)
+  wait(500ms)
+  expect tab.texts(css(".total")) == ["179 points"]
+  expect tab.texts(css(".muted")) == ["Your best is 180 points. Retry chimney 1"]
+  expect tab.stored(:local, "best") == "180"
+}
+
+test "a climb that's lost sets no best, whatever grew on the way" {
+  set_time_limit(120s)
+  tab = start_on_first_ledge()
+  tab.resize(320, 320)
+  hold(tab, ["shift", "space"], 7s)
+  expect portions(tab) > 0.0
+  hold(tab, ["left"], 1s)
+  expect becomes_true(10s, () => tab.is_visible("Too hot to handle"))
+  expect tab.stored(:local, "best") is none
+}
+
 test "a crab that stays in the smoke overheats, and the next climb starts afresh" {
   set_time_limit(120s)
   tab = start_on_first_ledge()

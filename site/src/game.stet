@@ -104,6 +104,6 @@ fn best_view(screen: Vector) -> Camera {
 task keep_best_score {
   run while @climb.outcome == :summit
 
-  points = Verdict.of(@climb.player.crab.farm).points()
-  @best.change(it => it = max(it, points))
+  judged = Verdict.of(@climb.player.crab.farm)
+  @best.change(it => it = judged.new_best(it))
 }

@@ -12,7 +12,16 @@ pub fn points_per_portion(strain: Strain) -> Int {
 
 pub data Verdict { portion_points: Int, colors: Int }
 
+spec fn amount(farm: Farm, strain: Strain) -> Int {
+  farm.patches.sum(patch => patch.portions.count(grown => grown == strain))
+}
+
 pub fn Verdict.of(farm: Farm) -> Verdict {
+  claim result.portion_points
+    == 2 * (amount(farm, :seafoam) + amount(farm, :blush) + amount(farm, :lagoon))
+      + 3 * (amount(farm, :brimstone) + amount(farm, :rust) + amount(farm, :orchid))
+  claim result.colors == Strain.all.count(strain => amount(farm, strain) >= 6)
+
   Verdict {
     portion_points: Strain.all.sum(strain => farm.portions_of(strain) * points_per_portion(strain)),
     colors: Strain.all.count(strain => farm.portions_of(strain) >= portions_for_a_color),
@@ -21,7 +30,19 @@ pub fn Verdict.of(farm: Farm) -> Verdict {
 
 pub fn Verdict.color_points(self) -> Int { @colors * points_per_color }
 
-pub fn Verdict.points(self) -> Int { @portion_points + @color_points() }
+pub fn Verdict.points(self) -> Int {
+  claim result == @portion_points + 20 * @colors
+
+  @portion_points + @color_points()
+}
+
+// The best score once this verdict is in.
+pub fn Verdict.new_best(self, best: Int) -> Int {
+  claim result >= best and result >= @points()
+  claim result == best or result == @points()
+
+  max(best, @points())
+}
 
 pub table title(points: Int) -> Str {
   0..=29    => "Bald but Brave"

@@ -16,3 +16,15 @@ test "portions are scored by their strain, and six of a strain make a color" {
   expect Verdict.of(grown) == Verdict { portion_points: 27, colors: 1 }
   expect Verdict.of(grown).points() == 47
 }
+
+test title {
+  0   => "Bald but Brave"
+  29  => "Bald but Brave"
+  30  => "A Promising Fuzz"
+  119 => "A Promising Fuzz"
+  120 => "A Fine Pair of Sleeves"
+  199 => "A Fine Pair of Sleeves"
+  200 => "The Talk of the Chimney"
+  279 => "The Talk of the Chimney"
+  280 => "The Wonder of the Abyss"
+}
