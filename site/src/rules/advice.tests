@@ -1,4 +1,4 @@
-import ./climb { put_player }
+import ./climb { careful_intent, play, put_player, scorch_player }
 import ./climber { Intent }
 import ./vector { Vector }
 
@@ -28,4 +28,21 @@ test "the advice warns of cold, of hunger and of heat" {
   expect heard(edit climb, Intent { is_gripping: true }, 30s) == [:out_of_reach, :starving]
   put_player(edit climb, Vector(0.0, 150.0))
   expect heard(edit climb, Intent { is_waving: true }, 3s).ends_with([:scorching, :overheating])
+}
+
+test "a crab with food is told to eat as its energy runs down" {
+  var climb = Climb(1)
+  while climb.player.crab.farm.portions() == 0 { climb.advance(careful_intent(climb), 25) }
+  put_player(edit climb, Vector(400.0, 0.0))
+  play(edit climb, Intent {}, 2s)
+  expect heard(edit climb, Intent { is_gripping: true }, 45s) == [:out_of_reach, :hungry, :spent]
+}
+
+test "a crab whose hair in the fringe can't grow is told to try another reach" {
+  var climb = Climb(1)
+  play(edit climb, Intent { heading: Vector(0.0, 1.0) }, 2400ms)
+  scorch_player(edit climb)
+  gentle = Intent { is_waving: true, is_gripping: true, target: Vector(-20.0, 100.0) }
+  play(edit climb, gentle, 500ms)
+  expect heard(edit climb, gentle, 2s) == [:sated]
 }

@@ -9,6 +9,11 @@ pub fn play(edit climb: Climb, intent: Intent, time: Duration) {
 
 pub fn put_player(edit climb: Climb, feet: Vector) { climb.player.crab.pose.feet = feet }
 
+pub fn scorch_player(edit climb: Climb) {
+  smoke = List.filled(farm.patch_count, water.Water { degrees: 80, mineral: :sulfur, richness: 12 })
+  for _ in 0..100 { climb.player.crab.farm.soak(smoke, 25) }
+}
+
 fn direction(offset: F64, slack: F64) -> F64 {
   if offset.abs() < slack { 0.0 } else { offset.sign() }
 }
@@ -103,6 +108,23 @@ test "the neighbors keep to better ledges than most as the plume shifts, and gro
   expect held.size > 30 * neighbor_count / 2
   expect held.sum() / F64(held.size) > 1.5 * all.sum() / F64(all.size)
   expect climb.neighbors.count(crab => crab.farm.portions() > 0) > neighbor_count / 2
+}
+
+// The claims take the ledges as they're laid out. If those were too far apart to sense, a neighbor
+// would keep every claim by sitting still.
+test "every neighbor holds several ledges in a minute, and its body is on the one that it holds" {
+  set_time_limit(120s)
+  var climb = Climb(1), visited = List.filled(neighbor_count, Set<Int>())
+  for _ in 0..2400 {
+    climb.warm_up(25)
+    for who, place in climb.colony.neighbors {
+      held = place.ledge else continue
+      expect climb.neighbors[who].pose.feet == climb.colony.ledges[held].spot.point()
+      visited[who].add(held)
+    }
+  }
+
+  for ledges in visited { expect ledges.size > 1 }
 }
 
 fn portions_on(patches: [Patch]) -> Int { patches.sum(patch => patch.portions.size) }

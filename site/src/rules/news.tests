@@ -1,4 +1,4 @@
-import ./climb { Climb, careful_intent }
+import ./climb { Climb, careful_intent, put_player }
 
 test "the news of a whole climb accounts for every portion" {
   var climb = Climb(2), news = List<News>(), meals = 0
@@ -17,4 +17,17 @@ test "the news of a whole climb accounts for every portion" {
     (news.count(item => item is :grew(_, _)), news.count(item => item is :burned(_)))
   expect burned > 0 and news.count(item => item is :eaten(_, _)) == meals
   expect grown - burned - meals == climb.player.crab.farm.portions()
+}
+
+test "a fall is news just once" {
+  var climb = Climb(1), slips = 0, steps_falling = 0
+  put_player(edit climb, Vector(300.0, 100.0))
+  for _ in 0..160 {
+    before = climb.player
+    climb.advance(climber.Intent { is_waving: true }, 25)
+    slips += between(before, climb.player).count(item => item == :slipped)
+    if climb.player.is_falling() { steps_falling += 1 }
+  }
+
+  expect slips == 1 and steps_falling > 1
 }
