@@ -1,5 +1,5 @@
-import test_tabs { wait }
-import ./playing { hold, shell_x, start_climbing }
+import test_tabs { css, wait }
+import ./playing { hold, meters, shell_x, start_climbing }
 
 with test_tabs
 
@@ -24,4 +24,20 @@ test "opposite keys cancel, and letting go of one of two keys for a direction do
   tab.press("right")
   wait(1s)
   expect shell_x(tab) > before + 100.0
+}
+
+test "each key of WASD does what its arrow does" {
+  set_time_limit(120s)
+  tab = start_climbing()
+  for (letter, arrow) in [("w", "up"), ("a", "left"), ("s", "down"), ("d", "right")] {
+    for key in [letter, arrow] {
+      tab.key_down(key)
+      expect tab.count(css(".held")) == 1 and tab.count(css(".{arrow}.held")) == 1
+      tab.key_up(key)
+    }
+  }
+
+  hold(tab, ["w"], 1500ms)
+  hold(tab, ["s"], 500ms)
+  expect meters(tab) == 0.4
 }

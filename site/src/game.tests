@@ -52,3 +52,15 @@ test "the sound can be muted, and stays so after a reload" {
   tab.click("Unmute")
   expect tab.is_visible("Mute")
 }
+
+// The other tests have 4 frames a second, and each of those is a whole number of steps.
+test "the crab climbs as fast at any usual frame rate, and a stalled page loses only a moment" {
+  set_time_limit(120s)
+  (frames_a_second, height) = each((60, 0.8), (30, 0.8), (1, 0.2))
+  tab = start_climbing()
+  tab.resize(320, 320)
+  tab.set_frame_rate(frames_a_second)
+  wait(500ms)  // A wait ends with a frame, so the next has to end on a whole second.
+  hold(tab, ["up"], 2s)
+  expect meters(tab) == height
+}
