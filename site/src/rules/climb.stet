@@ -67,6 +67,9 @@ pub fn Climb.eat(edit self) -> Int {
     identical(self, old self)
   }
 
+  // Nothing changes but the player's crab.
+  claim identical(self, Climb { ..old self, player: Climber { ..old @player, crab: @player.crab } })
+
   if @outcome is none { @player.crab.eat() } else { 0 }
 }
 
@@ -81,6 +84,7 @@ pub fn Climb.advance(edit self, intent: Intent, step: Step) {
       == if old @outcome is none { patch.soaked(water, step) } else { patch }
   }
 
+  claim is_a_step_later(old @sea, @sea, step)
   claim colony_follows_water(old self, self, step)
   claim neighbors_graze(old self, self, step)
 
@@ -90,10 +94,6 @@ pub fn Climb.advance(edit self, intent: Intent, step: Step) {
   } else {
     @outcome == old @outcome and @player.crab.farm == old @player.crab.farm
   }
-
-  // The sea that those claims go by is the same one, a step later.
-  claim identical(@sea.tide, old @sea.tide)
-  claim identical(@sea.seconds, old @sea.seconds + F64(step) / 1000.0)
 
   @advance_scenery(step)
   @advance_player(intent, step)
@@ -151,6 +151,7 @@ fn Climb.take_last_pose(edit self, outcome: Outcome, seconds: F64) {
 // Before the climb starts, the crab just waves. That costs nothing and grows nothing.
 pub fn Climb.warm_up(edit self, step: Step) {
   claim @player.crab.farm == old @player.crab.farm and @outcome == old @outcome
+  claim is_a_step_later(old @sea, @sea, step)
   claim colony_follows_water(old self, self, step)
   claim neighbors_graze(old self, self, step)
 
@@ -162,6 +163,12 @@ pub fn Climb.warm_up(edit self, step: Step) {
     F64(step) / 1000.0,
   )
   @feed_neighbors(step)
+}
+
+// The sea that the other claims go by is the same one, a step later.
+spec fn is_a_step_later(before: Sea, after: Sea, step: Step) -> Bool {
+  identical(after.tide, before.tide)
+    and identical(after.seconds, before.seconds + F64(step) / 1000.0)
 }
 
 // Each mat follows the water at its own ledge, and then every neighbor moves by the new worths.
@@ -210,6 +217,7 @@ fn tend_neighbor(edit crab: Crab, place: Neighbor, edit sea: Sea, step: Step) {
   crab.dance(edit sea, reach, tilt, seconds)
 }
 
+// This comes last in a step, once every crab has stirred the water.
 fn Climb.feed_neighbors(edit self, step: Step) {
   claim neighbors_graze(old self, self, step)
 
