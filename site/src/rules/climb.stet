@@ -101,6 +101,8 @@ pub fn Climb.advance(edit self, intent: Intent, step: Step) {
 }
 
 fn Climb.advance_player(edit self, intent: Intent, step: Step) {
+  claim identical(@sea, Sea { ..old @sea, eddies: @sea.eddies })
+
   seconds = F64(step) / 1000.0
   if @outcome is some(outcome) { return @take_last_pose(outcome, seconds) }
 
@@ -190,6 +192,7 @@ spec fn neighbors_graze(before: Climb, after: Climb, step: Step) -> Bool {
 
 // Moves everything but the player.
 fn Climb.advance_scenery(edit self, step: Step) {
+  claim is_a_step_later(old @sea, @sea, step)
   claim colony_follows_water(old self, self, step)
 
   @sea.advance(F64(step) / 1000.0)

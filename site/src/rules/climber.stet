@@ -51,6 +51,10 @@ pub fn Climber.advance(
   edit colony: Colony,
   seconds: F64,
 ) {
+  // The player can stir the sea and hold a ledge, but can't turn the tide or push a neighbor.
+  claim identical(sea, Sea { ..old sea, eddies: sea.eddies })
+  claim identical(colony.ledges, old colony.ledges) and colony.neighbors == old colony.neighbors
+
   @warm(@degrees(sea), seconds)
   if @is_falling() { return @fall(edit sea, edit colony, seconds) }
 

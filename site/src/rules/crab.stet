@@ -26,6 +26,9 @@ pub fn Crab.waters(self, sea: Sea) -> List<water.Water> {
 }
 
 pub fn Crab.dance(edit self, edit sea: Sea, reach: Reach, tilt: F64, seconds: F64) {
+  // Dancing can stir the sea, but does nothing else to it.
+  claim identical(sea, Sea { ..old sea, eddies: sea.eddies })
+
   if @pose.follow(reach, tilt, seconds) is some(eddy) { sea.eddies.push(eddy) }
 }
 
