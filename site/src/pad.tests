@@ -69,3 +69,10 @@ test "the panels fit on a phone, either way up, and don't cover each other" {
     expect not boxes[..i].any(other => other.overlaps(box))
   }
 }
+
+test "a small phone on its side shows all of Eat" {
+  tab = start_on_phone()
+  tab.resize(640, 280)
+  button = tab.bounding_box("Eat")
+  expect button.y + button.height <= 280.0
+}
