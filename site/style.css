@@ -40,6 +40,12 @@ dialog { background: #08152a }
 .tools { display: flex; gap: 0.4rem; margin-bottom: auto }
 .tools button { width: 2.5rem; height: 2.5rem; border-radius: 50%; pointer-events: auto }
 
+/* On a phone that's on its side, the tools go beside the gauges, to leave the pad its room. */
+@media (min-width: 568px) and (max-height: 520px) {
+  .overlay { justify-content: space-between }
+  .tools { position: absolute; left: 12.5rem }
+}
+
 /* These match `color_of` in src/draw/paint.stet. */
 .strain-seafoam { --strain: #54f0b8 }
 .strain-brimstone { --strain: #ffde3c }

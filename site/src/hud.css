@@ -33,7 +33,7 @@ small { opacity: 0.75 }
 
 .height {
   position: absolute;
-  inset: 30% 1rem 38% auto;
+  inset: 30% 1rem max(38%, 14.5rem) auto;
   width: 0.4rem;
   border-radius: 1rem;
   background: linear-gradient(0deg, #54f0b8, #ffde3c 33.3%, #ff8ac4 33.3%, #ff9236 66.7%, #42beff 66.7%, #b676ff);
@@ -50,10 +50,6 @@ small { opacity: 0.75 }
   .advice { font-size: 0.8rem }
 }
 
-@media (max-height: 520px) {
-  .height { top: 50%; bottom: 31% }
-}
-
 /* Where there's room, the advice goes between the stick and the buttons. */
 @media (min-width: 720px) {
   .advice { position: absolute; inset: auto 17.5rem 1rem 9rem; width: fit-content; margin: auto }
@@ -61,4 +57,10 @@ small { opacity: 0.75 }
 
 @media (min-width: 1000px) {
   .advice { left: 17.5rem }
+}
+
+/* A phone on its side has the height for only two rows: the gauges, and the pad. */
+@media (min-width: 568px) and (max-height: 520px) {
+  .height { top: 8.75rem; bottom: 6.5rem }
+  .advice { position: absolute; inset: auto 13.75rem 0.5rem 8.5rem; width: fit-content; margin: auto; padding-inline: 0.6rem }
 }
