@@ -1,7 +1,6 @@
 // A game in which a yeti crab dances its way up a hydrothermal chimney.
 import browser
 import icons { Icon }
-import widgets/shortcuts
 import widgets/toasts
 import widgets/tooltips
 import ./cards
@@ -10,29 +9,17 @@ import ./controls
 import ./draw/scene { Scene }
 import ./game
 import ./hud
+import ./keyboard
 import ./pad { Pad }
 import ./rules/vector { Vector }
 
 // A longer gap between frames counts as this many milliseconds.
 const longest_frame = 250
 
-type Shortcut = eat | pause | mute
-
-const commands = [
-  shortcuts.Command { id: Shortcut.eat, label: "Eat", keys: "e" },
-  shortcuts.Command { id: Shortcut.eat, label: "Eat while gripping", keys: "shift+e" },
-  shortcuts.Command { id: Shortcut.pause, label: "Pause", keys: "p" },
-  shortcuts.Command { id: Shortcut.pause, label: "Pause", keys: "escape" },
-  shortcuts.Command { id: Shortcut.mute, label: "Mute", keys: "m" },
-]
-
-var listener = shortcuts.Listener()
-
 fn key_down(event: KeyEvent) {
   if not game.is_playing { return }
   controls.key_down(event)
-  if event.repeat { return }
-  match @listener.press(event, commands) {
+  match keyboard.shortcut_for(event) {
     some(:eat) => game.eat()
     some(:pause) => game.pause()
     some(:mute) => chimes.toggle()

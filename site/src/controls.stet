@@ -1,20 +1,8 @@
 // What the player is holding down.
 import ./draw/camera { Camera }
+import ./keyboard { Control, control_for }
 import ./rules/climber { Intent }
 import ./rules/vector { Vector }
-
-pub type Control = left | right | up | down | wave | grip
-
-// Keys go by where they are, so that WASD is the same shape on any keyboard.
-table control_for(code: Str) -> Control? {
-  "ArrowLeft" or "KeyA"       => :left
-  "ArrowRight" or "KeyD"      => :right
-  "ArrowUp" or "KeyW"         => :up
-  "ArrowDown" or "KeyS"       => :down
-  "Space"                     => :wave
-  "ShiftLeft" or "ShiftRight" => :grip
-  else                        => none
-}
 
 // A pointer can press a pixel of the canvas, the stick or a button. The stick's rim is 1 from its
 // middle.

@@ -1,7 +1,8 @@
 // The controls on the screen. They also name the keys, and light up with them.
 import icons { Icon }
-import ./controls { Control }
+import ./controls
 import ./game
+import ./keyboard { Control }
 
 pub view Pad() {
   live meal = game.climb.player.crab.farm.next_meal()

@@ -1,0 +1,32 @@
+// What each key does.
+import widgets/shortcuts
+
+pub type Control = left | right | up | down | wave | grip
+
+// Keys go by where they are, so that WASD is the same shape on any keyboard.
+pub table control_for(code: Str) -> Control? {
+  "ArrowLeft" or "KeyA"       => :left
+  "ArrowRight" or "KeyD"      => :right
+  "ArrowUp" or "KeyW"         => :up
+  "ArrowDown" or "KeyS"       => :down
+  "Space"                     => :wave
+  "ShiftLeft" or "ShiftRight" => :grip
+  else                        => none
+}
+
+pub type Shortcut = eat | pause | mute
+
+const commands = [
+  shortcuts.Command { id: Shortcut.eat, label: "Eat", keys: "e" },
+  shortcuts.Command { id: Shortcut.eat, label: "Eat while gripping", keys: "shift+e" },
+  shortcuts.Command { id: Shortcut.pause, label: "Pause", keys: "p" },
+  shortcuts.Command { id: Shortcut.pause, label: "Pause", keys: "escape" },
+  shortcuts.Command { id: Shortcut.mute, label: "Mute", keys: "m" },
+]
+
+// No shortcut is a sequence, so the listener has nothing to remember between presses.
+pub fn shortcut_for(event: KeyEvent) -> Shortcut? {
+  if event.repeat { return none }
+  var listener = shortcuts.Listener()
+  listener.press(event, commands)
+}

@@ -1,0 +1,7 @@
+fn pressing(code: Str, key: Str) -> Shortcut? { shortcut_for(KeyEvent { code, key }) }
+
+test "E eats, P and Escape pause, and M mutes" {
+  expect pressing("KeyE", "e") == :eat and pressing("KeyM", "m") == :mute
+  expect pressing("KeyP", "p") == :pause and pressing("Escape", "Escape") == :pause
+  expect pressing("KeyQ", "q") is none
+}
