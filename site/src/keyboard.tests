@@ -5,3 +5,7 @@ test "E eats, P and Escape pause, and M mutes" {
   expect pressing("KeyP", "p") == :pause and pressing("Escape", "Escape") == :pause
   expect pressing("KeyQ", "q") is none
 }
+
+test "on Dvorak, stepping right doesn't eat" { expect pressing("KeyD", "e") is none }
+
+test "on a Russian keyboard, the E key eats" { expect pressing("KeyE", "у") == :eat }
