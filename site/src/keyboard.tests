@@ -9,3 +9,44 @@ test "E eats, P and Escape pause, and M mutes" {
 test "on Dvorak, stepping right doesn't eat" { expect pressing("KeyD", "e") is none }
 
 test "on a Russian keyboard, the E key eats" { expect pressing("KeyE", "у") == :eat }
+
+// What the three rows of letters type, from left to right.
+const qwerty = "qwertyuiopasdfghjkl;zxcvbnm"
+
+const layouts = [
+  qwerty,
+  "azertyuiopqsdfghjklmwxcvbn,",  // French
+  "',.pyfgcrlaoeuidhtns;qjkxbm",  // Dvorak
+  "qwfpgjluy;arstdhneiozxcvbkm",  // Colemak
+  "bépoè^vdljauie,ctsrnàyx.k'q",  // BÉPO
+  "fgğıodrnhpuieaütkmlyjövcçzs",  // Turkish F
+  "йцукенгшщзфывапролджячсмить",  // Russian
+  ";ςερτυθιοπασδφγηξκλ´ζχψωβνμ",  // Greek
+]
+
+fn keys_of(layout: Str) -> List<KeyEvent> {
+  var keys = List<KeyEvent>()
+  for typed in layout.chars {
+    place = qwerty[keys.size..keys.size + 1].upper_ascii()
+    keys.push(KeyEvent {
+      code: if place == ";" { "Semicolon" } else { "Key{place}" },
+      key: "{typed}",
+    })
+  }
+
+  keys
+}
+
+test "a key that steers never eats, pauses or mutes, whatever it types" {
+  for key in keys_of(qwerty).filter(key => control_for(key.code) is not none) {
+    for typed in layouts.join("").chars { expect pressing(key.code, "{typed}") is none }
+  }
+}
+
+test "on any keyboard, each shortcut has a key, and its own letter works unless that steers" {
+  spare = keys_of(layouts[each(0..layouts.size)]).filter(key => control_for(key.code) is none)
+  for (letter, shortcut) in [("e", Shortcut.eat), ("p", :pause), ("m", :mute)] {
+    expect spare.any(key => shortcut_for(key) == shortcut)
+    expect spare.all(key => key.key != letter or shortcut_for(key) == shortcut)
+  }
+}
