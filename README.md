@@ -16,6 +16,8 @@ It's written in Stet, whose pages are experimental, and has been tried only in C
 | Eat | E | Eat |
 | Pause, or mute | P or Escape, and M | The round buttons |
 
+On any keyboard, WASD are the keys in their QWERTY places, and they only steer. E, P and M work both by their letters and in their QWERTY places.
+
 The plume carries sulfur, then iron, then methane. Each feeds one color in mild water (8 to 21°C) and another in hot water (22 to 39°C), and the black smoke scorches. At the summit a portion scores 2, or 3 if it's a hot one, and each color with six portions or more adds 20. An address that ends in `?chimney=7` opens on the same chimney for everyone.
 
 ## The rules that it keeps

@@ -24,9 +24,13 @@ const commands = [
   shortcuts.Command { id: Shortcut.mute, label: "Mute", keys: "m" },
 ]
 
-// No shortcut is a sequence, so the listener has nothing to remember between presses.
+// A shortcut goes by the letter that a key types. Some keyboards lack that letter, or have it on a
+// key that steers, so the key in its QWERTY place works too.
 pub fn shortcut_for(event: KeyEvent) -> Shortcut? {
-  if event.repeat { return none }
+  if event.repeat or control_for(event.code) is not none { return none }
+
+  // No shortcut is a sequence, so the listener has nothing to remember between presses.
   var listener = shortcuts.Listener()
-  listener.press(event, commands)
+  if listener.press(event, commands) is some(shortcut) { return shortcut }
+  listener.press(KeyEvent { ..event, key: try event.code.strip_prefix("Key") }, commands)
 }
