@@ -64,3 +64,10 @@ test "the crab climbs as fast at any usual frame rate, and a stalled page loses 
   hold(tab, ["up"], 2s)
   expect meters(tab) == height
 }
+
+test "P pauses while the crab is gripping" {
+  tab = start_climbing()
+  tab.key_down("shift")
+  tab.press("p")
+  expect tab.is_visible("Paused")
+}

@@ -89,3 +89,11 @@ test "a small phone on its side shows all of Eat" {
   button = tab.bounding_box("Eat")
   expect button.y + button.height <= 280.0
 }
+
+test "a finger can pause while another is gripping" {
+  tab = start_on_phone()
+  tab.finger_down("Grip", 30.0, 30.0)
+  tab.finger_down("Pause", 20.0, 20.0, finger: 2)
+  tab.finger_up(finger: 2)
+  expect tab.is_visible("Paused")
+}
