@@ -50,3 +50,13 @@ test "on any keyboard, each shortcut has a key, and its own letter works unless 
     expect spare.all(key => key.key != letter or shortcut_for(key) == shortcut)
   }
 }
+
+test "neither Shift, which grips, nor Caps Lock changes what a key does" {
+  escape = KeyEvent { code: "Escape", key: "Escape" }
+  expect shortcut_for(KeyEvent { ..escape, shift: true }) == shortcut_for(escape)
+  for key in layouts.flat_map(layout => keys_of(layout)) {
+    capital = KeyEvent { ..key, key: key.key.upper_ascii() }
+    expect shortcut_for(capital) == shortcut_for(key)
+    expect shortcut_for(KeyEvent { ..capital, shift: true }) == shortcut_for(key)
+  }
+}

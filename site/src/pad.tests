@@ -97,3 +97,22 @@ test "a finger can pause while another is gripping" {
   tab.finger_up(finger: 2)
   expect tab.is_visible("Paused")
 }
+
+test "one tap on a round button works once, whatever another finger holds, and whichever lifts first" {
+  set_time_limit(120s)
+  tab = start_on_phone()
+  for held in [css(".stick"), css("canvas"), "Wave", "Grip"] {
+    for (button, result, undo) in [
+      ("Mute", "Unmute", "Unmute"), ("Pause", "Paused", "Keep climbing"),
+    ] {
+      for order in [[1, 2], [2, 1]] {
+        tab.finger_down(held, 30.0, 30.0)
+        tab.finger_down(button, 20.0, 20.0, finger: 2)
+        for finger in order { tab.finger_up(finger: finger) }
+        expect tab.is_visible(result)
+        tab.tap(undo)
+        expect not tab.is_visible(result)
+      }
+    }
+  }
+}
