@@ -82,6 +82,7 @@ view Overlay() {
         data-tip="Pause and help"
         data-tip-keys="P"
         on.click={game.pause()}
+        on.pointerdown={if controls.is_second_finger(event) { game.pause() }}
       >
         <Icon name={icons.pause}/>
       </button>
@@ -92,6 +93,7 @@ view Overlay() {
         data-tip={label}
         data-tip-keys="M"
         on.click={chimes.toggle()}
+        on.pointerdown={if controls.is_second_finger(event) { chimes.toggle() }}
       >
         <Icon name={if chimes.is_muted { icons.volume_x } else { icons.volume_2 }}/>
       </button>

@@ -52,6 +52,9 @@ pub fn drag(event: PointerEvent, pressed: Press) {
 
 pub fn lift(event: PointerEvent) { @presses.retain((id, _) => id != event.id) }
 
+// A finger makes no click while another is down.
+pub fn is_second_finger(event: PointerEvent) -> Bool { event.touch and not @presses.is_empty() }
+
 pub fn release_all() {
   @keys = Set()
   @presses = Map()

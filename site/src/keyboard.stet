@@ -18,7 +18,6 @@ pub type Shortcut = eat | pause | mute
 
 const commands = [
   shortcuts.Command { id: Shortcut.eat, label: "Eat", keys: "e" },
-  shortcuts.Command { id: Shortcut.eat, label: "Eat while gripping", keys: "shift+e" },
   shortcuts.Command { id: Shortcut.pause, label: "Pause", keys: "p" },
   shortcuts.Command { id: Shortcut.pause, label: "Pause", keys: "escape" },
   shortcuts.Command { id: Shortcut.mute, label: "Mute", keys: "m" },
@@ -29,8 +28,13 @@ const commands = [
 pub fn shortcut_for(event: KeyEvent) -> Shortcut? {
   if event.repeat or control_for(event.code) is not none { return none }
 
-  // No shortcut is a sequence, so the listener has nothing to remember between presses.
+  shortcut = typing(event.key, event)
+  if shortcut is none { typing(try event.code.strip_prefix("Key"), event) } else { shortcut }
+}
+
+// Shift is for gripping, so it isn't part of any shortcut. Nor is any a sequence, so the listener
+// has nothing to remember between presses.
+fn typing(key: Str, event: KeyEvent) -> Shortcut? {
   var listener = shortcuts.Listener()
-  if listener.press(event, commands) is some(shortcut) { return shortcut }
-  listener.press(KeyEvent { ..event, key: try event.code.strip_prefix("Key") }, commands)
+  listener.press(KeyEvent { ..event, key, shift: false }, commands)
 }

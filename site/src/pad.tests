@@ -101,6 +101,7 @@ test "a finger can pause while another is gripping" {
 test "one tap on a round button works once, whatever another finger holds, and whichever lifts first" {
   set_time_limit(120s)
   tab = start_on_phone()
+  tab.set_frame_rate(1)
   for held in [css(".stick"), css("canvas"), "Wave", "Grip"] {
     for (button, result, undo) in [
       ("Mute", "Unmute", "Unmute"), ("Pause", "Paused", "Keep climbing"),
@@ -112,6 +113,7 @@ test "one tap on a round button works once, whatever another finger holds, and w
         expect tab.is_visible(result)
         tab.tap(undo)
         expect not tab.is_visible(result)
+        wait(500ms)  // Any sooner, and the page would drop the next tap as a double press.
       }
     }
   }
