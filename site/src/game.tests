@@ -71,3 +71,18 @@ test "P pauses while the crab is gripping" {
   tab.press("p")
   expect tab.is_visible("Paused")
 }
+
+test "holding Escape a little too long doesn't end the pause" {
+  tab = start_climbing()
+  tab.key_down("escape")
+  tab.key_repeat("escape")
+  expect tab.is_visible("Paused")
+}
+
+test "P goes on after a click on the pause's text" {
+  tab = start_climbing()
+  tab.press("p")
+  tab.click(css("dialog h2"))
+  tab.press("p")
+  expect not tab.is_visible("Paused")
+}
