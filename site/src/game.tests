@@ -86,3 +86,27 @@ test "P goes on after a click on the pause's text" {
   tab.press("p")
   expect not tab.is_visible("Paused")
 }
+
+test "each press of a pause key counts once, however long it's held and wherever the focus is" {
+  set_time_limit(120s)
+  tab = start_climbing()
+  tab.resize(320, 320)
+  key = each("p", "escape")
+  for is_gripping in [false, true] {
+    if is_gripping { tab.key_down("shift") }
+    for place in ["Keep climbing", "Start over", css("dialog")] {
+      for is_paused in [true, false] {
+        tab.key_down(key)
+        for _ in 0..3 {
+          expect tab.is_visible("Paused") == is_paused
+          tab.key_repeat(key)
+        }
+
+        tab.key_up(key)
+        if is_paused { tab.focus(place) }
+        tab.press("ctrl+p")  // This is the browser's.
+        expect tab.is_visible("Paused") == is_paused
+      }
+    }
+  }
+}
