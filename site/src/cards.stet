@@ -1,6 +1,7 @@
 // The cards that open and close a climb.
 import widgets/dialog
 import ./game
+import ./keyboard
 import ./portrait
 import ./rules/chimney
 import ./rules/climb { Outcome }
@@ -43,8 +44,12 @@ view Instructions() {
 }
 
 pub view Paused() {
-  <dialog.Dialog aria-label="Paused" on.close={game.play()}>
-    <div class="stack" on.keydown={if event.key == "p" and not event.repeat { game.play() }}>
+  <dialog.Dialog
+    aria-label="Paused"
+    on.close={game.play()}
+    on.keydown={if keyboard.shortcut_for(event) == :pause { game.play() }}
+  >
+    <div class="stack">
       <h2>"Paused"</h2>
       <Instructions/>
       <p>

@@ -26,10 +26,11 @@ const commands = [
 // A shortcut goes by the letter that a key types. Some keyboards lack that letter, or have it on a
 // key that steers, so the key in its QWERTY place works too.
 pub fn shortcut_for(event: KeyEvent) -> Shortcut? {
-  if event.repeat or control_for(event.code) is not none { return none }
+  if control_for(event.code) is not none { return none }
+  shortcut = typing(event.key, event) else try typing(try event.code.strip_prefix("Key"), event)
 
-  shortcut = typing(event.key, event)
-  if shortcut is none { typing(try event.code.strip_prefix("Key"), event) } else { shortcut }
+  // A repeat does nothing, but the listener has to hear it, or a held Escape would close a dialog.
+  if event.repeat { none } else { shortcut }
 }
 
 // Shift is for gripping, so it isn't part of any shortcut. Nor is any a sequence, so the listener
