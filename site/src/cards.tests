@@ -130,3 +130,13 @@ test "a crab that never feeds runs out of steam, on this chimney and on a new on
   hold(tab, ["up", "right"], 19s)
   expect tab.is_visible("Out of steam") and tab.attribute(css("a"), "href") != "?chimney=1"
 }
+
+test "a Ctrl-click on Retry leaves the result in this tab" {
+  set_time_limit(120s)
+  tab = start_climbing()
+  tab.resize(320, 320)
+  hold(tab, ["up", "right"], 19s)
+  tab.key_down("ctrl")
+  tab.click("Retry chimney 1")
+  expect tab.is_visible("Out of steam")
+}
