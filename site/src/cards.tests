@@ -131,12 +131,18 @@ test "a crab that never feeds runs out of steam, on this chimney and on a new on
   expect tab.is_visible("Out of steam") and tab.attribute(css("a"), "href") != "?chimney=1"
 }
 
-test "a Ctrl-click on Retry leaves the result in this tab" {
+test "a click that sends Retry's link elsewhere leaves the result in this tab" {
   set_time_limit(120s)
   tab = start_climbing()
   tab.resize(320, 320)
   hold(tab, ["up", "right"], 19s)
-  tab.key_down("ctrl")
+  for key in ["ctrl", "meta", "shift", "alt"] {
+    tab.key_down(key)
+    tab.click("Retry chimney 1")
+    tab.key_up(key)
+    expect tab.is_visible("Out of steam")
+  }
+
   tab.click("Retry chimney 1")
-  expect tab.is_visible("Out of steam")
+  expect not tab.is_visible("Out of steam") and energy(tab) == 50.0
 }
