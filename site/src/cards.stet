@@ -98,11 +98,16 @@ pub view Ending(outcome: Outcome) {
     </footer>
     <p class="muted">
       if game.best_points > 0 { "Your best is {game.best_points} points. " }
-      <a href="?chimney={game.seed}" on.click={game.start_over(game.seed)}>
+      <a href="?chimney={game.seed}" on.click={if opens_here(event) { game.start_over(game.seed) }}>
         "Retry chimney {game.seed}"
       </a>
     </p>
   </section>
+}
+
+// With one of these keys held, the browser sends a link to another tab, a window or a download.
+fn opens_here(click: PointerEvent) -> Bool {
+  not (click.ctrl or click.meta or click.shift or click.alt)
 }
 
 view Loss(heading: Str, children: view()) {

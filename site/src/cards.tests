@@ -136,7 +136,9 @@ test "a click that sends Retry's link elsewhere leaves the result in this tab" {
   tab = start_climbing()
   tab.resize(320, 320)
   hold(tab, ["up", "right"], 19s)
-  for key in ["ctrl", "meta", "shift", "alt"] {
+
+  // Command isn't tried, since off a Mac the browser itself follows that click in the same tab.
+  for key in ["ctrl", "shift", "alt"] {
     tab.key_down(key)
     tab.click("Retry chimney 1")
     tab.key_up(key)
