@@ -20,28 +20,36 @@ On any keyboard, WASD are the keys in their QWERTY places, and they only steer. 
 
 The plume carries sulfur, then iron, then methane. Each feeds one color in mild water (8 to 21°C) and another in hot water (22 to 39°C), and the black smoke scorches. At the summit a portion scores 2, or 3 if it's a hot one, and each color with six portions or more adds 20. An address that ends in `?chimney=7` opens on the same chimney for everyone.
 
+## Questions for the owner
+
+- Should the neighbors fear the smoke? They judge a ledge by its mat, which is about two seconds behind the water, and they walk straight through the plume. So they spend about 3% of their time in scalding water, for up to five seconds at once, and only their hair suffers.
+- Should the keyboard be able to aim the arms? Only a pointer can. Space aims by itself, and leaves some hair in the smoke for about a sixth of a careful player's waving.
+- Should the address follow the chimney? After New chimney it still names the old one, so a reload or a copied address gives that. The Retry link is always right.
+- Should a climb be harder to throw away? Start over, New chimney, Retry and a reload all drop the arms without asking, and only the best score is kept.
+- Should a key or a finger that's held through a pause still count? Today it has to be pressed again, so a crab that was gripping lets go.
+
 ## The rules that it keeps
 
 **Each patch of hair grows or scorches according to the water at that very spot.**
 - Proved: at each step of a climb, each of the player's 16 patches changes only by the water at its own spot. So does each patch of all 14 neighbors, in the same sea, apart from what they then eat. Water at 40°C or more burns a patch, the hotter the worse, and no other water harms it. From 8 to 39°C, a patch that isn't full or scorched grows by the water's richness, and what grows is that water's strain.
-- Only tested: the plume's temperatures, the stirring, and where each patch is on the arms, all of which the proofs take as given. So is how long hair takes to scorch and to heal.
+- Only tested: the plume's temperatures and minerals, the stirring, and where each patch is on the arms, all of which the proofs take as given. So is how long hair takes to scorch and to heal.
 
 **Other crabs move toward the best free ledge they can sense.**
 - Proved: at each step, every neighbor in turn picks a free ledge within its range, and no other such ledge is better, or as good and nearer. It walks there at its full pace, and holds the ledge once it arrives. With no such ledge it stays put. Its body is always at its place in the colony. No two crabs ever hold one ledge, the player included.
-- Proved: a ledge's worth is the thickness of its mat, in three grades. Each mat follows the water that a crab on that ledge would stand in, which is best from 6 to 12°C, and worthless up to 2°C or from 30°C.
+- Proved: a ledge's worth is the thickness of its mat, in three grades. Each mat follows, about two seconds behind, the water that a crab on that ledge would stand in. That's best from 6 to 12°C, and worthless up to 2°C or from 30°C.
 - Only tested: how the ledges are laid out, turning a place in the colony into a point in the sea, and that the player is really at any ledge that it holds.
 
 **Eating removes exactly the portions it adds to the crab's energy.**
-- Proved, for the player and the neighbors: the number of portions on the arms falls by just what the energy gains. That's eight, unless the food runs out or the energy gets to 100. A meal takes only tips, from the fullest patches, and every other portion keeps its place and its color. No energy comes any other way. A neighbor eats when it has over 70 portions, and only then.
+- Proved, for the player and the neighbors: the number of portions on the arms falls by just what the energy gains. That's eight, unless the food runs out or the energy gets to 100. A meal takes only tips, from the fullest patches, and every other portion keeps its place and its color. No energy comes any other way. A neighbor eats when it has over 70 portions and room for more energy, and only then.
 - Only tested: that one press of Eat is one meal, and none during a pause, and that the neighbors use up energy, which makes room for their meals.
 
 **A climb ends when it should, and a lower score never replaces the best.**
-- Proved: a climb ends just when the crab is at the summit, at full heat, or out of both energy and food. After that its result and its arms never change. The score is as given above, and the new best is the greater of that and the old one.
+- Proved: a climb ends just when the crab is at the summit, at full heat, or out of both energy and food. After that its result and its hair never change. The score is as given above, and the new best is the greater of that and the old one.
 - Only tested: that the page saves that best, and only at the summit.
 
 The proofs are about one step or one meal, and say nothing of a call that panics. Indexes and overflows that the compiler can't rule out are checked at run time.
 
-Cutting frames into steps, balance, body heat, the cost of each effort, what a crab with no energy can do, the advice, the controls and what the page shows are only tested. Two page tests play to the summit with the keys, and others compare the canvas's pixels with the water and the player's hair. No test listens to the sound, or looks at the sparks, the mats or the neighbors' hair on the canvas, or inside the saved portrait.
+Cutting frames into steps, the player's walking and falling, balance, body heat, the cost of each effort, what a crab with no energy can do, the advice, the controls and what the page shows are only tested. Two page tests play to the summit with the keys, and others compare the canvas's pixels with the water and the player's hair. The keys are tested on eight keyboard layouts, and the panels in phone windows down to 320 by 450 and 568 by 250. No test listens to the sound, or looks at the sparks, the mats or the neighbors' hair on the canvas, or inside the saved portrait.
 
 ## What the brief left open
 
@@ -54,6 +62,6 @@ Cutting frames into steps, balance, body heat, the cost of each effort, what a c
 
 ## The code
 
-site/src/rules/ has the rules and their claims, with no vars or views. site/src/draw/ paints the canvas. In site/src/, game.stet and controls.stet hold the state, and the rest are the views, the sound and the portrait. proofs/found/ has the proofs that took a long search, which `stet prove` saves by itself.
+site/src/rules/ has the rules and their claims, with no vars or views. site/src/draw/ paints the canvas. In site/src/, game.stet and controls.stet hold the state, keyboard.stet says what each key does, and the rest are the views, the sound and the portrait. proofs/found/ has the proofs that took a long search, which `stet prove` saves by itself.
 
 The page uses Stet's look, icons, dialog, tooltips, toasts and shortcuts. The keys that are held don't go through shortcuts, which hears only presses. The score is a short list in a fixed order, with nothing to sort, search or select, so it leaves out extra/data_table.

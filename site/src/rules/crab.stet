@@ -84,7 +84,7 @@ spec fn energy_left(crab: Crab, effort: F64) -> Int {
   if crab.weariness + effort >= 1.0 { max(0, crab.farm.energy - 1) } else { crab.farm.energy }
 }
 
-// The bearing that puts a crab's arms in the nearer fringe, and keeps its claws out of the smoke.
+// The bearing that puts a crab's arms in the nearer fringe. A billow can still catch its claws.
 pub fn Crab.aim_at_plume(self, sea: Sea) -> F64 {
   body = @pose.body()
   to_middle = sea.plume_x(body.y + 60.0) - body.x
