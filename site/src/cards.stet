@@ -1,5 +1,6 @@
 // The cards that open and close a climb.
 import widgets/dialog
+import ./controls
 import ./game
 import ./keyboard
 import ./portrait
@@ -98,16 +99,21 @@ pub view Ending(outcome: Outcome) {
     </footer>
     <p class="muted">
       if game.best_points > 0 { "Your best is {game.best_points} points. " }
-      <a href="?chimney={game.seed}" on.click={if opens_here(event) { game.start_over(game.seed) }}>
-        "Retry chimney {game.seed}"
-      </a>
+      <a href="?chimney={game.seed}" on.click={retry(event)}>"Retry chimney {game.seed}"</a>
     </p>
   </section>
 }
 
-// With one of these keys held, the browser sends a link to another tab, a window or a download.
-fn opens_here(click: PointerEvent) -> Bool {
-  not (click.ctrl or click.meta or click.shift or click.alt)
+// With one of these keys held, the browser sends a link to another tab, a window or a download, and
+// this tab keeps its result. But a Shift that's been down since the climb is only a grip.
+fn retry(click: PointerEvent) {
+  if click.ctrl or click.meta or click.alt { return }
+  if click.shift {
+    if not controls.is_held(:grip) { return }
+    click.prevent_default()
+  }
+
+  game.start_over(game.seed)
 }
 
 view Loss(heading: Str, children: view()) {
