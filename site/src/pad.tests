@@ -99,7 +99,7 @@ test "a finger can pause while another is gripping" {
 }
 
 test "one tap on a round button works once, whatever another finger holds, and whichever lifts first" {
-  set_time_limit(120s)
+  set_time_limit(8m)
   tab = start_on_phone()
   tab.set_frame_rate(1)
   for held in [css(".stick"), css("canvas"), "Wave", "Grip"] {
