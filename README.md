@@ -20,14 +20,6 @@ On any keyboard, WASD are the keys in their QWERTY places, and they only steer. 
 
 The plume carries sulfur, then iron, then methane. Each feeds one color in mild water (8 to 21°C) and another in hot water (22 to 39°C), and the black smoke scorches. At the summit a portion scores 2, or 3 if it's a hot one, and each color with six portions or more adds 20. An address that ends in `?chimney=7` opens on the same chimney for everyone.
 
-## Questions for the owner
-
-- Should the neighbors fear the smoke? They judge a ledge by its mat, which is about two seconds behind the water, and they walk straight through the plume. So they spend about 3% of their time in scalding water, for up to five seconds at once, and only their hair suffers.
-- Should the keyboard be able to aim the arms? Only a pointer can. Space aims by itself, and leaves some hair in the smoke for about a sixth of a careful player's waving.
-- Should the address follow the chimney? After New chimney it still names the old one, so a reload or a copied address gives that. The Retry link is always right.
-- Should a climb be harder to throw away? Start over, New chimney, Retry and a reload all drop the arms without asking, and only the best score is kept.
-- Should a key or a finger that's held through a pause still count? Today it has to be pressed again, so a crab that was gripping lets go.
-
 ## The rules that it keeps
 
 **Each patch of hair grows or scorches according to the water at that very spot.**
@@ -57,6 +49,9 @@ Cutting frames into steps, the player's walking and falling, balance, body heat,
 - A crab can cross bare rock, which is tiring and makes it tip sooner. One that tips falls to a free ledge, or catches the rock about a meter down.
 - A patch holds six portions. A scorched one grows nothing until it has healed, which takes up to 15 seconds.
 - A ledge is free until a crab stands on it, so several may race for one. A good ledge is one that has lately been at the plume's edge, and it shows a pale mat.
+- Neighbors judge a ledge by its mat alone, and don't fear the smoke.
+- Space and Wave aim by themselves, and a billow can catch the claws. Their player sidesteps, or aims with a pointer.
+- Starting again never asks first, since a climb is short.
 - Crabs pass in front of each other. The neighbors never tip, overheat or starve.
 - Real yeti crabs are nearly eyeless. This one has been given a face.
 
