@@ -1,5 +1,7 @@
 import test_tabs { css, wait }
-import ./playing { energy, hold, meters, portions, start_climbing, start_on_first_ledge }
+import ./playing {
+  balance, energy, hold, lit, meters, portions, start_climbing, start_on_first_ledge,
+}
 
 with test_tabs
 
@@ -109,4 +111,36 @@ test "each press of a pause key counts once, however long it's held and wherever
       }
     }
   }
+}
+
+test "a crab that grips through a pause stays on its ledge" {
+  set_time_limit(120s)
+  tab = start_on_first_ledge()
+  tab.resize(400, 600)
+  grip = each("shift", "shift during the pause", "finger")
+  if grip == "shift" { tab.key_down("shift") }
+  if grip == "finger" { tab.finger_down("Grip", 30.0, 30.0) }
+  tab.press("p")
+  if grip == "shift during the pause" { tab.key_down("shift") }
+  tab.press("p")
+  hold(tab, ["space"], 10s)
+  expect (meters(tab), balance(tab), lit(tab)) == (1.0, 100.0, ["Grip"])
+}
+
+test "what's let go during a pause or in another tab is no longer held" {
+  set_time_limit(120s)
+  tab = start_on_first_ledge()
+  for key in ["shift", "space"] { tab.key_down(key) }
+  tab.press("p")
+  tab.key_repeat("space")
+  tab.key_up("space")
+  expect tab.is_visible("Paused")
+  tab.press("p")
+  expect lit(tab) == ["Grip"]
+
+  // The page never hears of a Shift that's let go in another tab.
+  tab.hide()
+  tab.show()
+  tab.click("Keep climbing")
+  expect lit(tab) == []
 }

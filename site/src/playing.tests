@@ -46,3 +46,17 @@ pub fn start_on_first_ledge() -> BrowserTab {
   hold(tab, ["left"], 250ms)
   tab
 }
+
+// The controls that the pad shows as held.
+pub fn lit(tab: BrowserTab) -> List<Text> {
+  var names = List<Text>()
+  for arrow in ["left", "right", "up", "down"] {
+    if tab.count(css(".{arrow}.held")) == 1 { names.push(arrow) }
+  }
+
+  for button in ["Wave", "Grip"] {
+    if tab.count(css(".held[aria-label={button}]")) == 1 { names.push(button) }
+  }
+
+  names
+}
