@@ -18,12 +18,42 @@ const longest_frame = 250
 
 fn key_down(event: KeyEvent) {
   if not game.is_playing { return }
-  controls.key_down(event)
   match keyboard.shortcut_for(event) {
     some(:eat) => game.eat()
     some(:pause) => game.pause()
     some(:mute) => chimes.toggle()
     none => {}
+  }
+}
+
+// These listen at the window and before anything else, since a dialog keeps keys to itself.
+fn listen() {
+  window.on_keydown(
+    event => {
+      is_paused = game.phase == :paused
+      if (game.is_playing or is_paused) and controls.key_down(key_of(event), is_paused) {
+        event.prevent_default()
+      }
+    },
+    capture: true,
+  )
+  window.on_keyup(event => if controls.key_up(key_of(event)) { event.prevent_default() }, capture: true)
+  window.on_pointerup(event => controls.lift(event.pointer_id), capture: true)
+  window.on_pointercancel(event => controls.lift(event.pointer_id), capture: true)
+
+  // The page hears nothing while the browser's own menu is open.
+  window.on_contextmenu(event => if not event.default_prevented { controls.release_all() })
+}
+
+fn key_of(event: KeyboardEvent) -> KeyEvent {
+  KeyEvent {
+    key: event.key,
+    code: event.code,
+    shift: event.shift_key,
+    ctrl: event.ctrl_key,
+    alt: event.alt_key,
+    meta: event.meta_key,
+    repeat: event.repeat,
   }
 }
 
@@ -44,9 +74,7 @@ view Page() {
   <main
     class="dark"
     on.keydown={key_down(event)}
-    on.keyup={controls.key_up(event)}
-    on.pointerup={controls.lift(event)}
-    on.pointercancel={controls.lift(event)}
+    on.mount={listen()}
   >
     <canvas
       role="img"

@@ -67,7 +67,14 @@ pub view Paused() {
       </ul>
       <footer>
         <button on.click={game.start_over(game.seed)}>"Start over"</button>
-        <button class="primary" autofocus on.click={game.play()}>"Keep climbing"</button>
+        <button
+          class="primary"
+          autofocus
+          on.click={game.play()}
+          on.pointerdown={if controls.is_second_finger(event) { game.play() }}
+        >
+          "Keep climbing"
+        </button>
       </footer>
     </div>
   </dialog.Dialog>

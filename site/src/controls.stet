@@ -24,16 +24,22 @@ fn Press.holds(self, control: Control) -> Bool {
 var keys = Set<Text>()
 var presses = Map<Int, Press>()
 
-pub fn key_down(event: KeyEvent) {
-  if event.ctrl or event.meta or event.alt or control_for(event.code) is none { return }
-  event.prevent_default()
+// Returns whether the key is the game's alone, so that the browser mustn't act on it.
+pub fn key_down(event: KeyEvent, is_paused: Bool) -> Bool {
+  control = control_for(event.code) else return false
+  if event.ctrl or event.meta or event.alt { return false }
+
+  // In a pause the arrows still scroll, and a new Space presses a button. A held one mustn't.
+  if is_paused and control == :wave { return @keys.has(event.code) }
   @keys.add(event.code)
+  not is_paused
 }
 
-pub fn key_up(event: KeyEvent) {
-  // Otherwise letting go of Space would press whichever button has the focus.
-  if @keys.has(event.code) { event.prevent_default() }
-  @keys.swap_remove(event.code)
+// Returns the same. Letting go of a held Space would otherwise press the button that has the focus.
+pub fn key_up(event: KeyEvent) -> Bool {
+  was_held = @keys.has(event.code)
+  @keys.retain(code => not keyboard.lets_go(event, code))
+  was_held
 }
 
 pub fn in_water(event: PointerEvent) -> Press { :water(Vector(event.x, event.y)) }
@@ -50,7 +56,7 @@ pub fn drag(event: PointerEvent, pressed: Press) {
   if @presses.has(event.id) { @presses[event.id] = pressed }
 }
 
-pub fn lift(event: PointerEvent) { @presses.retain((id, _) => id != event.id) }
+pub fn lift(pointer: Int) { @presses.retain((id, _) => id != pointer) }
 
 // A finger makes no click while another is down.
 pub fn is_second_finger(event: PointerEvent) -> Bool { event.touch and not @presses.is_empty() }

@@ -31,7 +31,6 @@ pub live best_points = @best.value
 pub fn random_seed() -> Int { Random.below(10_000) }
 
 pub fn play() {
-  controls.release_all()
   chimes.wake()
   @phase = :climbing
 }
@@ -41,6 +40,7 @@ pub fn start_over(chosen: Int) {
   @climb = Climb(chosen)
   @flashes = []
   @camera = Camera.following(@climb.player.crab.pose.feet, @camera.screen)
+  controls.release_all()
   play()
 }
 
@@ -48,11 +48,13 @@ pub fn pause() {
   if @is_playing { @phase = :paused }
 }
 
-// The plume shouldn't catch a crab whose player is in another window.
+// The plume shouldn't catch a crab whose player is in another window. Nor can the page tell what's
+// let go there.
 task pause_when_away {
   loop {
     await Window.wait_for(["blur", "visibilitychange"])
     pause()
+    controls.release_all()
   }
 }
 
@@ -85,7 +87,10 @@ pub fn advance(milliseconds: Int, screen: Vector) {
   }
 
   announce_changes(before)
-  @camera.glide_to(best_view(screen), F64(milliseconds) / 1000.0)
+
+  // The camera waits out a pause too, since a pointer that's held aims through it.
+  seconds = if @phase == :paused { 0.0 } else { F64(milliseconds) / 1000.0 }
+  @camera.glide_to(best_view(screen), seconds)
 }
 
 fn best_view(screen: Vector) -> Camera {

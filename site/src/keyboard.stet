@@ -14,6 +14,13 @@ pub table control_for(code: Str) -> Control? {
   else                        => none
 }
 
+// Whether the key at `code` counts as let go once `lifted` has come up. Windows reports only the
+// last of two Shifts, and a Mac reports no other key that comes up while Command is down.
+pub fn lets_go(lifted: KeyEvent, code: Str) -> Bool {
+  code == lifted.code
+    or if control_for(code) == :grip { not lifted.shift } else { lifted.key == "Meta" }
+}
+
 pub type Shortcut = eat | pause | mute
 
 const commands = [

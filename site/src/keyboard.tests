@@ -60,3 +60,15 @@ test "neither Shift, which grips, nor Caps Lock changes what a key does" {
     expect shortcut_for(KeyEvent { ..capital, shift: true }) == shortcut_for(key)
   }
 }
+
+test "a key that comes up lets go of itself, and of any that may have come up unreported" {
+  held = ["KeyW", "Space", "ShiftLeft", "ShiftRight"]
+  for (lifted, left) in [
+    (KeyEvent { code: "KeyW", key: "W", shift: true }, "Space ShiftLeft ShiftRight"),
+    (KeyEvent { code: "ShiftLeft", key: "Shift", shift: true }, "KeyW Space ShiftRight"),
+    (KeyEvent { code: "ShiftLeft", key: "Shift" }, "KeyW Space"),
+    (KeyEvent { code: "MetaLeft", key: "Meta", shift: true }, "ShiftLeft ShiftRight"),
+  ] {
+    expect held.filter(code => not lets_go(lifted, code)).join(" ") == left
+  }
+}
