@@ -1,4 +1,4 @@
-import test_tabs { css, wait }
+import test_tabs { css, role, wait }
 import ./playing {
   balance, energy, hold, lit, meters, portions, start_climbing, start_on_first_ledge,
 }
@@ -143,4 +143,13 @@ test "what's let go during a pause or in another tab is no longer held" {
   tab.show()
   tab.click("Keep climbing")
   expect lit(tab) == []
+}
+
+test "Escape pauses while Pause's tooltip is up" {
+  tab = start_climbing()
+  tab.hover("Pause")
+  wait(500ms)
+  expect tab.is_visible(role(:tooltip))
+  tab.press("escape")
+  expect tab.is_visible("Paused")
 }
