@@ -153,3 +153,29 @@ test "Escape pauses while Pause's tooltip is up" {
   tab.press("escape")
   expect tab.is_visible("Paused")
 }
+
+test "each shortcut works at its first press, whichever tooltip is up and whatever brought it up" {
+  set_time_limit(4m)
+  tab = start_climbing()
+  tab.resize(400, 600)
+  tab.set_frame_rate(1)
+  is_pointed_at = each(true, false)
+  for button in [css(".tools button:first-child"), css(".tools button:last-child")] {
+    for (key, result) in [("escape", "Paused"), ("p", "Paused"), ("m", "Unmute")] {
+      tab.click(css("canvas"))
+      if is_pointed_at {
+        tab.hover(button)
+      } else {
+        while not tab.is_focused(button) { tab.press("tab") }
+      }
+
+      wait(500ms)
+      expect tab.is_visible(role(:tooltip))
+      tab.press(key)
+      expect (key, tab.is_visible(result)) == (key, true)
+      wait(500ms)
+      tab.press(key)
+      expect (key, tab.is_visible(result)) == (key, false)
+    }
+  }
+}
