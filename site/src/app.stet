@@ -16,28 +16,28 @@ import ./rules/vector { Vector }
 // A longer gap between frames counts as this many milliseconds.
 const longest_frame = 250
 
-fn key_down(event: KeyEvent) {
-  if not game.is_playing { return }
-  match keyboard.shortcut_for(event) {
-    some(:eat) => game.eat()
-    some(:pause) => game.pause()
-    some(:mute) => chimes.toggle()
-    none => {}
+// Returns whether the key is the game's alone, so that the browser mustn't act on it.
+fn key_down(event: KeyEvent) -> Bool {
+  is_paused = game.phase == :paused
+  if not (game.is_playing or is_paused) { return false }
+  shortcut = keyboard.shortcut_for(event) else return controls.key_down(event, is_paused)
+
+  // A repeat does nothing, but left to the browser, a held Escape would close the dialog.
+  if event.repeat { return true }
+  match shortcut {
+    :eat => game.eat()
+    :pause => if is_paused { game.play() } else { game.pause() }
+    :mute => if not is_paused { chimes.toggle() }
   }
+
+  true
 }
 
-// These listen at the window and before anything else, since a dialog keeps keys to itself.
+// These listen at the window and before anything else, since a dialog keeps keys to itself, and a
+// tooltip takes Escape.
 fn listen() {
-  window.on_keydown(
-    event => {
-      is_paused = game.phase == :paused
-      if (game.is_playing or is_paused) and controls.key_down(key_of(event), is_paused) {
-        event.prevent_default()
-      }
-    },
-    capture: true,
-  )
-  window.on_keyup(event => if controls.key_up(key_of(event)) { event.prevent_default() }, capture: true)
+  window.on_keydown(event => hear(event, key => key_down(key)), capture: true)
+  window.on_keyup(event => hear(event, key => controls.key_up(key)), capture: true)
   window.on_pointerup(event => controls.lift(event.pointer_id), capture: true)
   window.on_pointercancel(event => controls.lift(event.pointer_id), capture: true)
 
@@ -45,8 +45,10 @@ fn listen() {
   window.on_contextmenu(event => if not event.default_prevented { controls.release_all() })
 }
 
-fn key_of(event: KeyboardEvent) -> KeyEvent {
-  KeyEvent {
+fn hear(event: KeyboardEvent, takes: fn(KeyEvent) -> Bool) {
+  // Stet may send a copy of a press on to the dialog, and that mustn't count as a second.
+  if not event.is_trusted { return }
+  key = KeyEvent {
     key: event.key,
     code: event.code,
     shift: event.shift_key,
@@ -55,6 +57,8 @@ fn key_of(event: KeyboardEvent) -> KeyEvent {
     meta: event.meta_key,
     repeat: event.repeat,
   }
+
+  if takes(key) { event.prevent_default() }
 }
 
 fn animate(canvas: HTMLCanvasElement) {
@@ -71,11 +75,7 @@ fn animate(canvas: HTMLCanvasElement) {
 }
 
 view Page() {
-  <main
-    class="dark"
-    on.keydown={key_down(event)}
-    on.mount={listen()}
-  >
+  <main class="dark" on.mount={listen()}>
     <canvas
       role="img"
       aria-label="A yeti crab on a chimney, beside a hot plume"

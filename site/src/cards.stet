@@ -2,7 +2,6 @@
 import widgets/dialog
 import ./controls
 import ./game
-import ./keyboard
 import ./portrait
 import ./rules/chimney
 import ./rules/climb { Outcome }
@@ -45,11 +44,7 @@ view Instructions() {
 }
 
 pub view Paused() {
-  <dialog.Dialog
-    aria-label="Paused"
-    on.close={game.play()}
-    on.keydown={if keyboard.shortcut_for(event) == :pause { game.play() }}
-  >
+  <dialog.Dialog aria-label="Paused" on.close={game.play()}>
     <div class="stack">
       <h2>"Paused"</h2>
       <Instructions/>

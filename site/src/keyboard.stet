@@ -34,10 +34,7 @@ const commands = [
 // key that steers, so the key in its QWERTY place works too.
 pub fn shortcut_for(event: KeyEvent) -> Shortcut? {
   if control_for(event.code) is not none { return none }
-  shortcut = typing(event.key, event) else try typing(try event.code.strip_prefix("Key"), event)
-
-  // A repeat does nothing, but the listener has to hear it, or a held Escape would close a dialog.
-  if event.repeat { none } else { shortcut }
+  typing(event.key, event) else typing(try event.code.strip_prefix("Key"), event)
 }
 
 // Shift is for gripping, so it isn't part of any shortcut. Nor is any a sequence, so the listener
