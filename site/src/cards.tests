@@ -1,4 +1,4 @@
-import test_tabs { BrowserTab, becomes_true, css, open_tab, wait }
+import test_tabs { BrowserTab, becomes_true, css, open_blank_tab, open_tab, wait }
 import ./playing { energy, hold, meters, portions, start_climbing, start_on_first_ledge }
 import ./rules/climb { Climb, careful_intent }
 import ./rules/climber { Intent }
@@ -147,4 +147,38 @@ test "a click that sends Retry's link elsewhere leaves the result in this tab" {
 
   tab.click("Retry chimney 1")
   expect not tab.is_visible("Out of steam") and energy(tab) == 50.0
+}
+
+// Opens `address`, with one other page behind it.
+fn arrive_at(address: Str) -> BrowserTab {
+  tab = open_blank_tab()
+  tab.set_frame_rate(4)
+  tab.resize(320, 320)
+  tab.visit("/?before")
+  tab.visit(address)
+  tab
+}
+
+fn run_out_of_steam(tab: BrowserTab) {
+  hold(tab, ["up", "right"], 19s)
+  expect tab.is_visible("Out of steam")
+}
+
+test "New chimney and Retry put their chimney in the address, and add no step to Back" {
+  set_time_limit(4m)
+  tab = arrive_at("/?chimney=1")
+  tab.click("Start climbing")
+  run_out_of_steam(tab)
+  tab.click("New chimney")
+  run_out_of_steam(tab)
+  link = tab.attribute(css("a"), "href") else panic("Retry is a link")
+  expect link != "?chimney=1" and tab.address() == "/{link}"
+
+  tab.click(css("a"))
+  tab.reload()
+  tab.click("Start climbing")
+  run_out_of_steam(tab)
+  expect tab.attribute(css("a"), "href") == link and tab.address() == "/{link}"
+  tab.back()
+  expect tab.address() == "/?before"
 }
