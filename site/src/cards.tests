@@ -182,3 +182,53 @@ test "New chimney and Retry put their chimney in the address, and add no step to
   tab.back()
   expect tab.address() == "/?before"
 }
+
+// Ends the climb, to read its chimney off the card.
+fn chimney_climbed(tab: BrowserTab) -> Text {
+  run_out_of_steam(tab)
+  tab.texts(css("a"))[0].replace("Retry chimney ", "")
+}
+
+test "however a climb begins, the address names its chimney, and Back gains no step" {
+  set_time_limit(4m)
+  tab = arrive_at(each("/", "/?chimney=2&from=ann"))
+  tab.click("Start climbing")
+  var chimney = chimney_climbed(tab)
+  for way in ["Retry", "New chimney", "Start over"] {
+    tab.click(if way == "New chimney" { way } else { css("a") })
+    if way == "Start over" {
+      tab.press("p")
+      tab.click(way)
+    }
+
+    address = tab.address()
+    before = replace(edit chimney, chimney_climbed(tab))
+    expect (way, address, chimney == before) == (way, "/?chimney={chimney}", way != "New chimney")
+  }
+
+  tab.back()
+  expect tab.address() == "/?before"
+}
+
+// An address with a fragment is a step of the same page, so Back to it loads nothing.
+test "Back to an address with another chimney brings that chimney" {
+  set_time_limit(4m)
+  tab = arrive_at("/?chimney=1")
+  tab.visit("/?chimney=1#top")
+  tab.click("Start climbing")
+  run_out_of_steam(tab)
+  tab.click("New chimney")
+  tab.back()
+  if tab.is_visible("Start climbing") { tab.click("Start climbing") }
+  expect (tab.address(), chimney_climbed(tab)) == ("/?chimney=1", "1")
+}
+
+test "an address with no chimney gets another at each visit" {
+  set_time_limit(4m)
+  tab = arrive_at("/")
+  tab.click("Start climbing")
+  first = chimney_climbed(tab)
+  tab.reload()
+  tab.click("Start climbing")
+  expect chimney_climbed(tab) != first and tab.address() == "/"
+}
