@@ -61,7 +61,7 @@ pub view Paused() {
         }
       </ul>
       <footer>
-        <button on.click={game.start_over(game.seed)}>"Start over"</button>
+        <button on.click={game.start_over()}>"Start over"</button>
         <button
           class="primary"
           autofocus
@@ -94,7 +94,7 @@ pub view Ending(outcome: Outcome) {
       </Loss>
     }
     <footer>
-      <button class="primary" on.click={game.start_over(game.random_seed())}>"New chimney"</button>
+      <button class="primary" on.click={game.start_on(game.random_seed())}>"New chimney"</button>
       if outcome == :summit {
         <button on.click={portrait.save()}>"Save a portrait"</button>
       }
@@ -110,12 +110,11 @@ pub view Ending(outcome: Outcome) {
 // this tab keeps its result. But a Shift that's been down since the climb is only a grip.
 fn retry(click: PointerEvent) {
   if click.ctrl or click.meta or click.alt { return }
-  if click.shift {
-    if not controls.is_held(:grip) { return }
-    click.prevent_default()
-  }
+  if click.shift and not controls.is_held(:grip) { return }
 
-  game.start_over(game.seed)
+  // Following the link would add a step to Back.
+  click.prevent_default()
+  game.start_on(game.seed)
 }
 
 view Loss(heading: Str, children: view()) {

@@ -17,8 +17,9 @@ pub type Phase = title | climbing | paused
 
 pub var phase = Phase.title
 
-// An address can name the first chimney, so that a friend can climb the same one.
-pub var seed = router.query("chimney")?.to_int() else random_seed()
+// An address can name the chimney, so that a friend can climb the same one.
+live named_seed = router.query("chimney")?.to_int()
+pub var seed = @named_seed else random_seed()
 pub var climb = Climb(@seed)
 pub var camera = Camera.following(Vector {}, Vector(1.0, 1.0))
 pub var flashes = List<Spark>()
@@ -35,13 +36,33 @@ pub fn play() {
   @phase = :climbing
 }
 
-pub fn start_over(chosen: Int) {
+pub fn start_over() {
+  set_up(@seed)
+  play()
+}
+
+pub fn start_on(chosen: Int) {
+  set_up(chosen)
+  router.replace("?chimney={chosen}")
+  play()
+}
+
+// Back and Forward can change the address without loading the page again.
+task follow_address {
+  restart on @named_seed
+
+  if @named_seed is some(named) and named != @seed {
+    set_up(named)
+    @phase = :title
+  }
+}
+
+fn set_up(chosen: Int) {
   @seed = chosen
   @climb = Climb(chosen)
   @flashes = []
   @camera = Camera.following(@climb.player.crab.pose.feet, @camera.screen)
   controls.release_all()
-  play()
 }
 
 pub fn pause() {
