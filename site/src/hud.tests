@@ -1,4 +1,4 @@
-import test_tabs { BrowserTab, css, role, wait }
+import test_tabs { BrowserTab, TestColor, css, open_blank_tab, role, wait }
 import ./playing {
   balance, energy, heat, hold, meters, portions, start_climbing, start_on_first_ledge,
 }
@@ -80,4 +80,53 @@ test "the heat rises in the smoke" {
   wait(2500ms)
   expect heat(tab) > 40.0 and bar(tab, ".heat").is_near(heat(tab), 0.5)
   expect tab.texts(css(".advice")) == ["Your body is overheating. Get away from the plume!"]
+}
+
+// Starts from the title, with the camera where a new player has it.
+fn start_in_window(width: Int, height: Int) -> BrowserTab {
+  tab = open_blank_tab()
+  tab.add_touch_screen()
+  tab.set_frame_rate(4)
+  tab.resize(width, height)
+  tab.visit("/?chimney=1")
+  wait(500ms)
+  tab.click("Start climbing")
+  tab
+}
+
+// The crab is all one piece, and taller than the advice. So if the advice covers any of it, there's
+// ivory under the advice's top or one of its sides.
+fn advice_covers_crab(tab: BrowserTab) -> Bool {
+  box = tab.bounding_box(css(".advice"))
+  top = List.filled_by(box.width.to_int_clamped() / 3, i => (3.0 * F64(i), 0.0))
+  side = List.filled_by(box.height.to_int_clamped() / 3, i => 3.0 * F64(i))
+  (top + side.map(y => (0.0, y)) + side.map(y => (box.width, y))).any(((x, y)) => {
+    TestColor { r, g, b, .. } = tab.color_at(css("canvas"), box.x + x, box.y + y)
+    r > 200 and 5 <= r - g <= 25 and 12 <= g - b <= 30
+  })
+}
+
+test "at the start on an upright phone, the advice covers neither the crab nor a panel" {
+  set_time_limit(120s)
+  (width, height) = each((320, 450), (375, 550), (390, 664))
+  tab = start_in_window(width, height)
+  wait(3s)
+  expect not advice_covers_crab(tab)
+  advice = tab.bounding_box(css(".advice"))
+  expect not tab.bounding_boxes(css(".panel:not(.advice)")).any(other => other.overlaps(advice))
+  expect advice.y + advice.height <= F64(height) and not tab.overflows_horizontally(css(".advice"))
+  expect tab.texts(role(:status))
+    .has("Too cold to grow here. Get nearer the plume, or wait for the current.")
+}
+
+test "the small print after Heat is no larger than its label" {
+  set_time_limit(120s)
+  tab = if each(true, false) { start_in_window(390, 664) } else { start_climbing() }
+  for (width, height) in [(320, 450), (390, 664), (568, 250), (932, 430), (1280, 800)] {
+    tab.resize(width, height)
+
+    // Larger print would make its line taller than the other labels'.
+    (label, plain) = (tab.bounding_box(css(".heat dt")), tab.bounding_box(css(".energy dt")))
+    expect (width, label.height) == (width, plain.height)
+  }
 }
