@@ -130,3 +130,34 @@ test "the small print after Heat is no larger than its label" {
     expect (width, label.height) == (width, plain.height)
   }
 }
+
+test "in no frame does the advice cover the crab, as it walks, climbs, reaches down and falls" {
+  set_time_limit(4m)
+  (width, height) = each((568, 250), (320, 450), (430, 521), (640, 280), (720, 320), (932, 430))
+  tab = start_in_window(width, height)
+  var has_fallen = false
+  for (key, frames, is_reaching) in [
+    ("shift", 2, false),
+    ("left", 2, true),
+    ("shift", 4, true),
+    ("up", 12, false),
+    ("down", 3, true),
+    ("up", 14, true),
+  ] {
+    if is_reaching {
+      tab.point_at(css("canvas"), F64(width) / 2.0, F64(height) / 2.0)
+      tab.pointer_down()
+      tab.point_at(css("canvas"), F64(width) / 4.0, F64(height) - 1.0)
+    }
+
+    for frame in 0..frames {
+      hold(tab, [key], 250ms)
+      expect (key, frame, advice_covers_crab(tab)) == (key, frame, false)
+      has_fallen = has_fallen or tab.has_text(css(".advice"), "Whoops!")
+    }
+
+    if is_reaching { tab.pointer_up() }
+  }
+
+  expect has_fallen
+}
