@@ -56,6 +56,7 @@ Cutting frames into steps, the player's walking and falling, balance, body heat,
 - Neighbors judge a ledge by its mat alone, and don't fear the smoke.
 - Space and Wave aim by themselves, and a billow can catch the claws. Their player sidesteps, or aims with a pointer.
 - Starting again never asks first, since a climb is short.
+- The advice never covers the player's crab, even as it falls or reaches down. The camera holds the crab above it, and in a very short window draws the crab smaller and in the middle. There the gauges can still hide a raised claw.
 - Crabs pass in front of each other. The neighbors never tip, overheat or starve.
 - Real yeti crabs are nearly eyeless. This one has been given a face.
 

@@ -20,7 +20,7 @@ fn dance() -> (BrowserTab, Climb) {
 }
 
 fn color_at(tab: BrowserTab, climb: Climb, spot: Vector) -> TestColor {
-  camera = Camera.following(climb.player.crab.pose.feet, Vector(1280.0, 800.0))
+  camera = Camera.following(climb.player.crab.pose.feet, Vector(1280.0, 800.0), 800.0)
   offset = (spot - camera.center) * camera.scale
   tab.color_at(css("canvas"), 640.0 + offset.x, 400.0 - offset.y)
 }

@@ -21,7 +21,7 @@ pub var phase = Phase.title
 live named_seed = router.query("chimney")?.to_int()
 pub var seed = @named_seed else random_seed()
 pub var climb = Climb(@seed)
-pub var camera = Camera.following(Vector {}, Vector(1.0, 1.0))
+pub var camera = Camera.following(Vector {}, Vector(1.0, 1.0), 1.0)
 pub var flashes = List<Spark>()
 
 pub live is_playing = @phase == :climbing and @climb.outcome is none
@@ -61,7 +61,7 @@ fn set_up(chosen: Int) {
   @seed = chosen
   @climb = Climb(chosen)
   @flashes = []
-  @camera = Camera.following(@climb.player.crab.pose.feet, @camera.screen)
+  @camera = Camera.following(@climb.player.crab.pose.feet, @camera.screen, @camera.screen.y)
   controls.release_all()
 }
 
@@ -94,8 +94,8 @@ fn announce_changes(before: Climber) {
   chimes.play(changes)
 }
 
-// `screen` is the canvas's size.
-pub fn advance(milliseconds: Int, screen: Vector) {
+// `screen` is the canvas's size, and `advice_top` is how far down it the advice begins, if it shows.
+pub fn advance(milliseconds: Int, screen: Vector, advice_top: F64?) {
   before = @climb.player
   intent = controls.intent(@camera, before.crab.pose.body())
   for done in 0..milliseconds by longest_step {
@@ -111,17 +111,20 @@ pub fn advance(milliseconds: Int, screen: Vector) {
 
   // The camera waits out a pause too, since a pointer that's held aims through it.
   seconds = if @phase == :paused { 0.0 } else { F64(milliseconds) / 1000.0 }
-  @camera.glide_to(best_view(screen), seconds)
+  @camera.glide_to(best_view(screen, advice_top else screen.y), seconds)
+
+  // A glide lags behind a crab that's falling, so this comes after it.
+  if advice_top is some(top) { @camera.keep_above(@climb.player.crab.pose.feet, top) }
 }
 
-fn best_view(screen: Vector) -> Camera {
+fn best_view(screen: Vector, headroom: F64) -> Camera {
   feet = @climb.player.crab.pose.feet
   if @phase == :title {
     return Camera.beside_card(Vector(110.0, 230.0), 620.0, screen)
   }
 
   match @climb.outcome {
-    none => Camera.following(feet, screen)
+    none => Camera.following(feet, screen, headroom)
     some(:summit) => Camera.beside_card(Vector(0.0, chimney.summit + 90.0), 390.0, screen)
     some(_) => Camera.beside_card(feet, 500.0, screen)
   }

@@ -3,7 +3,7 @@
 .gauges > div { display: grid; grid-template-columns: 1fr auto; gap: 0.15rem }
 dt { color: inherit; font-size: inherit; white-space: nowrap }
 dd, b { margin: 0; font-weight: 600; font-variant-numeric: tabular-nums }
-small { opacity: 0.75 }
+small { font-size: 0.93em; opacity: 0.75 }
 .alarming { color: #ff9582 }
 
 .bar { position: relative; grid-column: 1 / -1; height: 0.45rem; border-radius: 1rem; background: #22344a }
@@ -42,25 +42,28 @@ small { opacity: 0.75 }
 .height b { display: block; font-size: 0.9rem }
 .height p::after { content: ""; position: absolute; top: 50%; right: -1.3rem; width: 0.9rem; height: 0.9rem; translate: 0 -50%; border: 2px solid #06122a; border-radius: 50%; background: #fff6e4 }
 
-.advice { align-self: center; padding: 0.4rem 1rem; text-align: center }
+.advice-slot { display: grid; place-items: end center }
+.advice, .unseen { grid-area: 1 / 1; margin: 0; padding: 0.4rem 1rem; text-align: center }
+.unseen { border: 1px solid; visibility: hidden }
 .urgent { border-color: #ff5c42; background: rgb(84 18 14 / 92%) }
 
 @media (max-width: 600px), (max-height: 520px) {
   .gauges, .arms { gap: 0.2rem; width: 11.5rem; padding: 0.45rem 0.55rem 0.65rem; font-size: 0.72rem }
-  .advice { font-size: 0.8rem }
+  .advice-slot { font-size: 0.8rem; line-height: 1.25 }
 }
 
 /* Where there's room, the advice goes between the stick and the buttons. */
 @media (min-width: 720px) {
-  .advice { position: absolute; inset: auto 17.5rem 1rem 9rem; width: fit-content; margin: auto }
+  .advice-slot { position: absolute; inset: auto 17.5rem 1rem 9rem }
 }
 
 @media (min-width: 1000px) {
-  .advice { left: 17.5rem }
+  .advice-slot { left: 17.5rem }
 }
 
 /* A phone on its side has the height for only two rows: the gauges, and the pad. */
 @media (min-width: 568px) and (max-height: 520px) {
   .height { top: 8.75rem; bottom: 6.5rem }
-  .advice { position: absolute; inset: auto 13.75rem 0.5rem 8.5rem; width: fit-content; margin: auto; padding-inline: 0.6rem }
+  .advice-slot { position: absolute; inset: auto 13.75rem 0.5rem 8.5rem }
+  .advice, .unseen { padding-inline: 0.6rem }
 }

@@ -1,4 +1,5 @@
 // The gauges that show during a climb.
+import page
 import ./game
 import ./rules/advice { advice_for }
 import ./rules/chimney
@@ -19,7 +20,7 @@ pub view Gauges() {
       <dd class="bar"><span style.width="{@energy * 100 / most_energy}%"></span></dd>
     </div>
     <div class="heat" class.alarming={@degrees > comfortable_degrees}>
-      <dt>"Heat " <small>"in {@degrees}°C water"</small></dt>
+      <dt><span>"Heat"</span> " " <small>"in {@degrees}°C water"</small></dt>
       <dd>"{@heat}%"</dd>
       <dd class="bar"><span style.width="{@heat}%"></span></dd>
     </div>
@@ -80,5 +81,12 @@ pub view Advice() {
     }
   }
 
-  <p class="panel advice" class.urgent={@shown.is_urgent} role="status">{@shown.words}</p>
+  // The unseen ones make the slot as tall as the longest, so that the camera needn't bob.
+  <div class="advice-slot">
+    for other in advice.Advice.all { <p class="unseen">{other.words}</p> }
+    <p class="panel advice" class.urgent={@shown.is_urgent} role="status">{@shown.words}</p>
+  </div>
 }
+
+// How far down the window any advice begins, or none while there's no advice.
+pub fn advice_top() -> F64? { page.rect(".advice-slot")?.y }

@@ -119,15 +119,17 @@ test "at the start on an upright phone, the advice covers neither the crab nor a
     .has("Too cold to grow here. Get nearer the plume, or wait for the current.")
 }
 
-test "the small print after Heat is no larger than its label" {
+test "the small print after Heat is no larger than its label, and clear of the percentage" {
   set_time_limit(120s)
   tab = if each(true, false) { start_in_window(390, 664) } else { start_climbing() }
+  hold(tab, ["left"], 1250ms)
+  wait(2500ms)
+  expect heat(tab) >= 10.0  // Both figures now have two digits.
   for (width, height) in [(320, 450), (390, 664), (568, 250), (932, 430), (1280, 800)] {
     tab.resize(width, height)
-
-    // Larger print would make its line taller than the other labels'.
-    (label, plain) = (tab.bounding_box(css(".heat dt")), tab.bounding_box(css(".energy dt")))
-    expect (width, label.height) == (width, plain.height)
+    (label, print) = (tab.bounding_box(css(".heat dt span")), tab.bounding_box(css(".heat small")))
+    gap = tab.bounding_boxes(css(".heat dd"))[0].x - (print.x + print.width)
+    expect (width, print.height <= label.height, gap > 6.0) == (width, true, true)
   }
 }
 
@@ -135,6 +137,7 @@ test "in no frame does the advice cover the crab, as it walks, climbs, reaches d
   set_time_limit(4m)
   (width, height) = each((568, 250), (320, 450), (430, 521), (640, 280), (720, 320), (932, 430))
   tab = start_in_window(width, height)
+  slot = tab.bounding_box(css(".advice-slot"))
   var has_fallen = false
   for (key, frames, is_reaching) in [
     ("shift", 2, false),
@@ -153,6 +156,7 @@ test "in no frame does the advice cover the crab, as it walks, climbs, reaches d
     for frame in 0..frames {
       hold(tab, [key], 250ms)
       expect (key, frame, advice_covers_crab(tab)) == (key, frame, false)
+      expect tab.bounding_box(css(".advice-slot")) == slot  // Or the camera would bob.
       has_fallen = has_fallen or tab.has_text(css(".advice"), "Whoops!")
     }
 
