@@ -2,6 +2,7 @@
 import test_tabs { BrowserTab, TestColor, css, open_tab, wait }
 import ./draw/camera { Camera }
 import ./playing { hold, start_climbing, start_on_first_ledge }
+import ./rules/chimney { Ledge }
 import ./rules/climb { Climb, play }
 import ./rules/climber { Intent }
 
@@ -88,4 +89,41 @@ test "the page survives being used at random" {
   tab = start_climbing()
   tab.resize(400, 600)
   tab.run_random_steps(30)
+}
+
+// A point on a ledge's top, `inset` from the end that's further from the plume.
+fn outer_end(ledge: Ledge, inset: Int) -> Vector {
+  top = ledge.spot.point()
+  top + Vector((ledge.half_width - F64(inset)).copysign(top.x), 0.0)
+}
+
+// How pale a ledge is between its tufts, and how much paler still the tufts make it.
+fn look_of(tab: BrowserTab, climb: Climb, ledge: Ledge) -> (Int, Int) {
+  rows = [0.0, 2.0, 4.0, 6.0].map(
+    rise => List.filled_by(24, i => color_at(tab, climb, outer_end(ledge, i) + Vector(0.0, rise)).r)
+  )
+  paleness = rows[0].min() else panic("a row has pixels")
+  (paleness, rows.sum(row => row.sum(red => max(0, red - paleness))))
+}
+
+test "a better ledge has a paler mat, with thicker tufts" {
+  set_time_limit(120s)
+  (tab, climb) = dance()
+  crabs = climb.neighbors + [climb.player.crab]
+  var seen = List<(F64, (Int, Int))>()
+  for i, ledge in climb.colony.ledges {
+    spot = outer_end(ledge, 12)
+    is_hidden = spot.y > 560.0
+      or climb.colony.player_ledge == i
+      or climb.sea.water_at(spot).degrees >= 8
+      or crabs.any(crab => (crab.pose.feet - spot).length() < 65.0)
+    if not is_hidden { seen.push((climb.mats[i], look_of(tab, climb, ledge))) }
+  }
+
+  expect seen.any(((mat, _)) => mat > 0.8) and seen.any(((mat, _)) => mat == 0.0)
+  for (mat, (paleness, tufts)) in seen {
+    for (worse_mat, (worse_paleness, worse_tufts)) in seen {
+      if mat > worse_mat + 0.1 { expect paleness > worse_paleness and tufts > worse_tufts }
+    }
+  }
 }
