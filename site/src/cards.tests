@@ -1,4 +1,5 @@
 import test_tabs { BrowserTab, becomes_true, css, open_blank_tab, open_tab, wait }
+import ./pictures { Picture, read_png }
 import ./playing { energy, hold, meters, portions, start_climbing, start_on_first_ledge }
 import ./rules/climb { Climb, careful_intent }
 import ./rules/climber { Intent }
@@ -45,6 +46,40 @@ fn climb_to_summit(tab: BrowserTab) -> Climb {
   climb
 }
 
+// The crab stands in the middle, and sways by up to 50 pixels. Its arms rise on either side of it.
+fn expect_portrait(picture: Picture) {
+  expect (picture.width, picture.height) == (1000, 1000)
+  expect pixels_like(picture, (255, 246, 228), (420, 580), (570, 650)) > 700  // Its ivory shell
+  for (strain, color, has_grown) in [
+    ("Seafoam", (84, 240, 184), true),
+    ("Brimstone", (255, 222, 60), true),
+    ("Blush", (255, 138, 196), true),
+    ("Rust", (255, 146, 54), false),
+    ("Lagoon", (66, 190, 255), true),
+    ("Orchid", (182, 118, 255), false),
+  ] {
+    pixels = pixels_like(picture, color, (200, 800), (280, 580))
+    expect (strain, pixels > 1000, pixels > 0) == (strain, has_grown, has_grown)
+  }
+}
+
+fn pixels_like(
+  picture: Picture,
+  color: (Int, Int, Int),
+  across: (Int, Int),
+  down: (Int, Int),
+) -> Int {
+  var count = 0
+  for y in down.0..down.1 {
+    for x in across.0..across.1 {
+      (r, g, b) = picture.color_at(x, y)
+      if (r - color.0).abs() + (g - color.1).abs() + (b - color.2).abs() < 10 { count += 1 }
+    }
+  }
+
+  count
+}
+
 test "the button that starts a climb isn't cut off on a phone" {
   tab = open_tab("/")
   (width, height) = each((390, 740), (800, 360))
@@ -53,7 +88,7 @@ test "the button that starts a climb isn't cut off on a phone" {
   expect button.y + button.height < card.y + card.height <= F64(height)
 }
 
-test "the summit scores the arms that grew on the way, and keeps a new best" {
+test "the summit scores the arms that grew on the way, keeps a new best, and saves their portrait" {
   set_time_limit(8m)
   tab = start_climbing()
   tab.store(:local, "best", "170")
@@ -78,7 +113,8 @@ test "the summit scores the arms that grew on the way, and keeps a new best" {
   tab.click("Save a portrait")
   expect becomes_true(10s, () => tab.downloads().size == 1)
   picture = tab.downloads()[0]
-  expect picture.name == "yeti-crab.png" and picture.body[1..].starts_with("PNG")
+  expect picture.name == "yeti-crab.png"
+  expect_portrait(read_png(picture.body))
 }
 
 test "a lower score leaves the best alone, even one that this tab hasn't heard of" {
