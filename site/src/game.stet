@@ -94,7 +94,8 @@ fn announce_changes(before: Climber) {
   chimes.play(changes)
 }
 
-// `screen` is the canvas's size, and `advice_top` is how far down it the advice begins, if it shows.
+// `screen` is the canvas's size, and `advice_top` is how far down it the advice begins, if it
+// shows.
 pub fn advance(milliseconds: Int, screen: Vector, advice_top: F64?) {
   before = @climb.player
   intent = controls.intent(@camera, before.crab.pose.body())
