@@ -13,6 +13,8 @@ import ./keyboard
 import ./pad { Pad }
 import ./rules/vector { Vector }
 
+with chimes.Speaker = chimes.WebAudio {}
+
 // A longer gap between frames counts as this many milliseconds.
 const longest_frame = 250
 

@@ -39,9 +39,26 @@ pub fn play(news: [News]) {
   }
 }
 
-// Plays a tone that slides from one pitch to another as it fades.
 fn ring(from: F64, to: F64, seconds: F64, delay: F64) {
   if @is_muted { return }
+  Speaker.sound(from, to, seconds, delay)
+}
+
+// It's a port so that a test can listen.
+pub port Speaker {
+  // Plays a tone that slides from one pitch to another as it fades.
+  sound(from: F64, to: F64, seconds: F64, delay: F64)
+}
+
+pub data WebAudio {}
+
+pub WebAudio is Speaker {
+  fn sound(self, from: F64, to: F64, seconds: F64, delay: F64) {
+    start_tone(from, to, seconds, delay)
+  }
+}
+
+fn start_tone(from: F64, to: F64, seconds: F64, delay: F64) {
   context = @audio else return
   start = context.current_time + delay
   tone = OscillatorNode(context, type: :triangle)
