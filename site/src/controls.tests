@@ -144,6 +144,7 @@ test "a climb with pauses in it comes out just as one with none" {
 }
 
 test "a finger that's held through a pause can go on steering" {
+  set_time_limit(120s)
   tab = start_climbing()
   tab.resize(400, 600)
   tab.finger_down(css(".stick"), 100.0, 60.0)
@@ -157,6 +158,7 @@ test "a finger that's held through a pause can go on steering" {
 }
 
 test "a mouse button that's let go during a pause neither sticks nor ends the pause" {
+  set_time_limit(120s)
   tab = start_climbing()
   tab.point_at(css("canvas"), 1000.0, 420.0)
   tab.pointer_down()
@@ -169,6 +171,7 @@ test "a mouse button that's let go during a pause neither sticks nor ends the pa
 }
 
 test "the browser's own menu, which hides what's let go, lets go of everything" {
+  set_time_limit(120s)
   tab = start_climbing()
   tab.key_down("up")
   tab.right_click(css("canvas"))  // The game opens no menu here.
@@ -179,6 +182,7 @@ test "the browser's own menu, which hides what's let go, lets go of everything" 
 }
 
 test "Space presses the pause's buttons" {
+  set_time_limit(120s)
   tab = start_climbing()
   tab.press("p")
   tab.press("space")

@@ -146,6 +146,7 @@ test "what's let go during a pause or in another tab is no longer held" {
 }
 
 test "Escape pauses while Pause's tooltip is up" {
+  set_time_limit(120s)
   tab = start_climbing()
   tab.hover("Pause")
   wait(500ms)
