@@ -16,7 +16,7 @@ It's written in Stet, whose pages are experimental, and has been tried only in C
 | Eat | E | Eat |
 | Pause, or mute | P or Escape, and M | The round buttons |
 
-On any keyboard, WASD are the keys in their QWERTY places, and they only steer. E, P and M work both by their letters and in their QWERTY places.
+On any keyboard, WASD are the keys in their QWERTY places, and they only steer. E, P and M work both by their letters and in their QWERTY places. One press of Escape pauses, whatever tooltip shows.
 
 A pause changes nothing about the climb. A key or a finger that's held through it still counts, and so does Shift or a steering key that goes down during it. A new climb starts with nothing held. The page can't tell what's let go while you're in another window or tab, in the browser's right-click menu, or holding Command on a Mac. So it counts those keys and fingers as let go, and you press them again.
 
@@ -45,7 +45,7 @@ An address that ends in `?chimney=7` opens on the same chimney for everyone, and
 
 The proofs are about one step or one meal, and say nothing of a call that panics. Indexes and overflows that the compiler can't rule out are checked at run time.
 
-Cutting frames into steps, the player's walking and falling, balance, body heat, the cost of each effort, what a crab with no energy can do, the advice, the controls and what the page shows are only tested. Two page tests play to the summit with the keys, and others compare the canvas's pixels with the water and the player's hair. The keys are tested on eight keyboard layouts, and the panels in phone windows down to 320 by 450 and 568 by 250. No test listens to the sound, or looks at the sparks, the mats or the neighbors' hair on the canvas, or inside the saved portrait.
+Cutting frames into steps, the player's walking and falling, balance, body heat, the cost of each effort, what a crab with no energy can do, the advice, the controls, the pause, the address and what the page shows are only tested. Two page tests play to the summit with the keys, and one of them looks inside the saved portrait. Others compare the canvas's pixels with the water, the mats and the player's hair, and look for the crab under the advice in every frame. The keys are tested on eight keyboard layouts, and the panels in phone windows down to 320 by 450 and 568 by 250. A test hears which tones are asked for, but none listens to the browser's own sound, or looks at the sparks or the neighbors' hair on the canvas. The keys that Windows and a Mac fail to report are tested only with made-up events.
 
 ## What the brief left open
 
@@ -56,12 +56,12 @@ Cutting frames into steps, the player's walking and falling, balance, body heat,
 - Neighbors judge a ledge by its mat alone, and don't fear the smoke.
 - Space and Wave aim by themselves, and a billow can catch the claws. Their player sidesteps, or aims with a pointer.
 - Starting again never asks first, since a climb is short.
-- The advice never covers the player's crab, even as it falls or reaches down. The camera holds the crab above it, and in a very short window draws the crab smaller and in the middle. There the gauges can still hide a raised claw.
+- The advice never covers the player's crab, even as it falls or reaches down. The camera holds the crab above it, and in a very short window draws the crab smaller and in the middle. There the gauges or the round buttons can still hide part of an arm.
 - Crabs pass in front of each other. The neighbors never tip, overheat or starve.
 - Real yeti crabs are nearly eyeless. This one has been given a face.
 
 ## The code
 
-site/src/rules/ has the rules and their claims, with no vars or views. site/src/draw/ paints the canvas. In site/src/, game.stet and controls.stet hold the state, keyboard.stet says what each key does, and the rest are the views, the sound and the portrait. proofs/found/ has the proofs that took a long search, which `stet prove` saves by itself.
+site/src/rules/ has the rules and their claims, with no vars or views. site/src/draw/ paints the canvas. In site/src/, game.stet and controls.stet hold the state, keyboard.stet says what each key does, app.stet hears the keys at the window, and the rest are the views, the sound and the portrait. proofs/found/ has the proofs that took a long search, which `stet prove` saves by itself.
 
 The page uses Stet's look, icons, dialog, tooltips, toasts and shortcuts. The keys that are held don't go through shortcuts, which hears only presses. The score is a short list in a fixed order, with nothing to sort, search or select, so it leaves out extra/data_table.
