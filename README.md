@@ -45,7 +45,7 @@ An address that ends in `?chimney=7` opens on the same chimney for everyone, and
 
 The proofs are about one step or one meal, and say nothing of a call that panics. Indexes and overflows that the compiler can't rule out are checked at run time.
 
-Cutting frames into steps, the player's walking and falling, balance, body heat, the cost of each effort, what a crab with no energy can do, the advice, the controls, the pause, the address and what the page shows are only tested. Two page tests play to the summit with the keys, and one of them looks inside the saved portrait. Others compare the canvas's pixels with the water, the mats and the player's hair, and look for the crab under the advice in every frame. The keys are tested on eight keyboard layouts, and the panels in phone windows down to 320 by 450 and 568 by 250. A test hears which tones are asked for, but none listens to the browser's own sound, or looks at the sparks or the neighbors' hair on the canvas. The keys that Windows and a Mac fail to report are tested only with made-up events.
+Cutting frames into steps, the player's walking and falling, balance, body heat, the cost of each effort, what a crab with no energy can do, the advice, the controls, the pause, the address and what the page shows are only tested. Two page tests play to the summit with the keys, and one of them looks inside the saved portrait. Others compare the canvas's pixels with the water, the mats and the player's hair, and look for the crab under the advice in each frame of a short climb, in six phone windows. The keys are tested on eight keyboard layouts, and the panels in phone windows down to 320 by 450 and 568 by 250. A test hears which tones are asked for, but none listens to the browser's own sound, or looks at the sparks or the neighbors' hair on the canvas. The keys that Windows and a Mac fail to report are tested only with made-up events.
 
 ## What the brief left open
 
