@@ -14,6 +14,7 @@ It's written in Stet, whose pages are experimental, and has been tried only in C
 | Wave | Hold Space, which aims for the fringe | Press and hold where you want to reach, or hold Wave |
 | Grip, to keep your balance | Hold Shift | Hold Grip |
 | Eat | E | Eat |
+| Spare a color | 1 to 6 | Press it in the Arms panel, or in the pause's list |
 | Pause, or mute | P or Escape, and M | The round buttons |
 
 On any keyboard, WASD are the keys in their QWERTY places, and they only steer. E, P and M work both by their letters and in their QWERTY places. One press of Escape pauses, whatever tooltip shows.
@@ -21,6 +22,10 @@ On any keyboard, WASD are the keys in their QWERTY places, and they only steer. 
 A pause changes nothing about the climb. A key or a finger that's held through it still counts, and so does Shift or a steering key that goes down during it. A new climb starts with nothing held. The page can't tell what's let go while you're in another window or tab, in the browser's right-click menu, or holding Command on a Mac. So it counts those keys and fingers as let go, and you press them again.
 
 The plume carries sulfur, then iron, then methane. Each feeds one color in mild water (8 to 21°C) and another in hot water (22 to 39°C), and the black smoke scorches. At the summit a portion scores 2, or 3 if it's a hot one, and each color with six portions or more adds 20.
+
+You can spare none, six or all of each color, during a climb or a pause. Each press goes to the next of these. The keys in the places of QWERTY's 1 to 6 are for Seafoam, Brimstone, Blush, Rust, Lagoon and Orchid, and with Ctrl, Alt or Command they're the browser's. The page opens with none spared, and your choices last from one climb to the next. Sparing changes neither growth, scorching nor scoring, and neighbors spare nothing.
+
+A portion is edible if its color is set to none, or is set to six and the arms have more than six of it. A meal is eight portions, unless the edible ones run out or the energy gets to 100. It takes them one at a time, each the outermost edible portion of the fullest patch that has one, and the rest close up. Spared portions count toward fullness. Ties go to the left arm, and then to the patch nearer the shoulder. The chart marks the portions that a meal would take now. A crab with no energy and only spared food hasn't lost, and is advised to spare less.
 
 An address that ends in `?chimney=7` opens on the same chimney for everyone, and one with no chimney picks one at random. New chimney and Retry put their chimney in the address, and add no step to Back. If the address names a chimney, it's the one on the screen.
 
@@ -49,7 +54,7 @@ Cutting frames into steps, the player's walking and falling, balance, body heat,
 
 ## What the brief left open
 
-- A climb is lost when the body's heat gets to 100%, or when there's no energy and nothing to eat. With no energy but some food, a crab can't climb, wave or grip until it eats.
+- A climb is lost when the body's heat gets to 100%, or when there's no energy and no food, spared or not. With no energy but some food, a crab can't climb, wave or grip until it eats.
 - A crab can cross bare rock, which is tiring and makes it tip sooner. One that tips falls to a free ledge, or catches the rock about a meter down.
 - A patch holds six portions. A scorched one grows nothing until it has healed, which takes up to 15 seconds.
 - A ledge is free until a crab stands on it, so several may race for one. A good ledge is one that has lately been at the plume's edge, and it shows a pale mat.
