@@ -7,8 +7,7 @@ import ./draw/camera { Camera }
 import ./draw/sparks { Spark, spark_seconds }
 import ./rules/chimney
 import ./rules/climb { Climb }
-import ./rules/climber { Climber }
-import ./rules/news
+import ./rules/news { News }
 import ./rules/vector { Vector }
 import ./rules/verdict { Verdict }
 import ./rules/water { longest_step }
@@ -81,14 +80,12 @@ task pause_when_away {
 
 pub fn eat() {
   if not @is_playing { return }
-  before = @climb.player
-  _ = @climb.eat()
-  announce_changes(before)
+  meal = @climb.eat()
+  announce(news.of_meal(meal, @climb.player.crab.pose))
 }
 
-fn announce_changes(before: Climber) {
+fn announce(changes: [News]) {
   now = @climb.sea.seconds
-  changes = news.between(before, @climb.player)
   @flashes.retain(spark => now - spark.born < spark_seconds)
   for change in changes { @flashes.push(Spark { news: change, born: now }) }
   chimes.play(changes)
@@ -108,7 +105,7 @@ pub fn advance(milliseconds: Int, screen: Vector, advice_top: F64?) {
     }
   }
 
-  announce_changes(before)
+  announce(news.between(before, @climb.player))
 
   // The camera waits out a pause too, since a pointer that's held aims through it.
   seconds = if @phase == :paused { 0.0 } else { F64(milliseconds) / 1000.0 }

@@ -4,7 +4,7 @@ import ./chimney
 import ./climber { Climber, Intent }
 import ./colony { Colony, Neighbor, is_round }
 import ./crab { Crab, has_grazed }
-import ./farm { Farm, is_meal }
+import ./farm { Bite, Farm, is_meal }
 import ./mats { Mat }
 import ./pose { Pose, Reach }
 import ./sea { Sea }
@@ -56,9 +56,9 @@ fn new_crab(feet: Vector) -> Crab { Crab { pose: Pose { feet }, farm: Farm(first
 
 pub fn Climb.meters(self) -> F64 { @player.crab.pose.feet.y / chimney.units_per_meter }
 
-pub fn Climb.eat(edit self) -> Int {
-  claim @player.crab.farm.energy == old @player.crab.farm.energy + result
-  claim @player.crab.farm.portions() == old @player.crab.farm.portions() - result
+pub fn Climb.eat(edit self) -> List<Bite> {
+  claim @player.crab.farm.energy == old @player.crab.farm.energy + result.size
+  claim @player.crab.farm.portions() == old @player.crab.farm.portions() - result.size
 
   // During a climb a meal is never refused, and afterward the arms are kept for the judging.
   claim if old @outcome is none {
@@ -70,7 +70,7 @@ pub fn Climb.eat(edit self) -> Int {
   // Nothing changes but the player's crab.
   claim identical(self, Climb { ..old self, player: Climber { ..old @player, crab: @player.crab } })
 
-  if @outcome is none { @player.crab.eat() } else { 0 }
+  if @outcome is none { @player.crab.eat() } else { [] }
 }
 
 pub fn Climb.advance(edit self, intent: Intent, step: Step) {

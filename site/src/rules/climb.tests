@@ -56,7 +56,7 @@ test "a careful player gets to the summit with colorful arms, which then stay as
   expect climb.outcome == :summit and Verdict.of(grown).colors >= 2
 
   play(edit climb, Intent { is_waving: true }, 5s)
-  expect climb.eat() == 0 and climb.player.crab.farm == grown
+  expect climb.eat().size == 0 and climb.player.crab.farm == grown
 }
 
 test "a player who never feeds starves on the way" {
@@ -79,7 +79,7 @@ test "a crab with no energy can't climb until it eats" {
   height = climb.meters()
   play(edit climb, up, 500ms)
   expect climb.meters() == height and climb.outcome is none
-  expect climb.eat() == 8
+  expect climb.eat().size == 8
   play(edit climb, up, 500ms)
   expect climb.meters() > height
 }

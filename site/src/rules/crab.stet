@@ -1,5 +1,5 @@
 // What the player and the neighbors have in common.
-import ./farm { Farm, is_meal, patch_count }
+import ./farm { Bite, Farm, is_meal, patch_count }
 import ./pose { Pose, Reach }
 import ./sea { Sea }
 import ./water { Step }
@@ -48,11 +48,11 @@ spec fn has_eaten(before: Crab, after: Crab) -> Bool {
         and identical(after.pose, Pose { ..before.pose, combing: 1.0 })))
 }
 
-pub fn Crab.eat(edit self) -> Int {
+pub fn Crab.eat(edit self) -> List<Bite> {
   claim has_eaten(old self, self)
 
   meal = @farm.eat()
-  if meal > 0 and @pose.combing == 0.0 { @pose.combing = 1.0 }
+  if meal.size > 0 and @pose.combing == 0.0 { @pose.combing = 1.0 }
   meal
 }
 

@@ -12,6 +12,9 @@ pub const mouthful = 8
 
 pub type Energy = Int where 0 <= it <= most_energy
 
+// A portion that a meal takes. `place` is how far from its patch's root it was before the meal.
+pub data Bite { patch: Int, place: Int, strain: Strain }
+
 // Other files can't write these fields, so `eat` is the only way to gain energy.
 pub type Farm { pub readonly patches: List<Patch>, pub readonly energy: Energy }
   claim @patches.size == patch_count
@@ -38,8 +41,11 @@ pub fn Farm.soak(edit self, waters: [Water], step: Step) {
   for i in 0..patch_count { @patches[i] = @patches[i].soaked(waters[i], step) }
 }
 
-// How many portions `eat` would take now.
-pub fn Farm.next_meal(self) -> Int { min(min(mouthful, @portions()), most_energy - @energy) }
+// The portions that `eat` would take now.
+pub fn Farm.next_meal(self) -> List<Bite> {
+  var trial = self
+  trial.eat()
+}
 
 // One meal turns `before` into `after`. The arms lose just what the energy gains, which is eight
 // portions unless the crab runs out of food or of room.
@@ -61,15 +67,17 @@ spec fn takes_fullest_tips(before: [Patch], after: [Patch]) -> Bool {
   }
 }
 
-// Eats from the fullest patches, and returns the number of portions.
-pub fn Farm.eat(edit self) -> Int {
-  claim @energy == old @energy + result
-  claim @portions() == old @portions() - result
+// Eats from the fullest patches, and returns the portions in the order that it took them.
+pub fn Farm.eat(edit self) -> List<Bite> {
+  claim @energy == old @energy + result.size
+  claim @portions() == old @portions() - result.size
   claim is_meal(old self, self)
 
-  meal = @next_meal()
-  for _ in 0..meal {
-    _ = @patches[fullest(@patches)].comb()
+  var meal = List<Bite>()
+  while meal.size < mouthful and @energy < most_energy and @portions() > 0 {
+    patch = fullest(@patches)
+    place = @patches[patch].portions.size - 1
+    meal.push(Bite { patch, place, strain: @patches[patch].comb(place) })
     @energy += 1
   }
 

@@ -21,16 +21,16 @@ test "patches side by side grow by their own water" {
 
 test "a crab eats a mouthful, then what's left, and then nothing" {
   var farm = grown(50)
-  expect farm.eat() == 8
+  expect farm.eat().size == 8
   expect (farm.energy, farm.portions()) == (58, 4)
-  expect farm.eat() == 4
-  expect farm.eat() == 0
+  expect farm.eat().size == 4
+  expect farm.eat().size == 0
   expect (farm.energy, farm.portions()) == (62, 0)
 }
 
 test "a crab that's nearly full takes only what it has room for, from the fullest patches" {
   var farm = grown(97)
-  expect farm.eat() == 3
+  expect farm.eat().size == 3
   expect farm.energy == 100 and sizes(farm) == [2, 3, 2, 2, 0]
 }
 
@@ -42,7 +42,10 @@ test "a meal takes the newest colors, and leaves the older bands and the buds as
   }
 
   expect farm.patches[3].portions == [:seafoam, :brimstone, :blush]
-  expect farm.eat() == 3
+  meal = farm.next_meal()
+  expect meal.map(bite => (bite.patch, bite.place, bite.strain))
+    == [(3, 2, :blush), (12, 2, :blush), (3, 1, :brimstone)]
+  expect farm.eat() == meal
   expect farm.patches[3].portions == [:seafoam]
   expect farm.patches[12].portions == [:seafoam, :brimstone]
   expect farm.patches[3].budding() == 0.5 and farm.patches[12].budding() == 0.5

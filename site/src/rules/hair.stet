@@ -103,8 +103,12 @@ fn Patch.burn(edit self, heat: Int) {
   }
 }
 
-// Takes off the portion at the tip.
-pub fn Patch.comb(edit self) -> Strain? { @portions.pop() }
+// Takes out the portion at `place`, and the rest close up.
+pub fn Patch.comb(edit self, place: Int) -> Strain {
+  require 0 <= place < @portions.size
+
+  @portions.remove(place)
+}
 
 // This patch is just as `before` was, except that portions may be gone from its tip.
 pub spec fn Patch.is_combed_from(self, before: Patch) -> Bool {

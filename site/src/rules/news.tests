@@ -5,12 +5,13 @@ test "the news of a whole climb accounts for every portion" {
   while climb.outcome is none {
     before = climb.player
     if climb.player.crab.farm.energy < 5 {
-      meals += climb.eat()
+      meal = climb.eat()
+      meals += meal.size
+      news += of_meal(meal, climb.player.crab.pose)
     } else {
       climb.advance(careful_intent(climb), 25)
+      news += between(before, climb.player)
     }
-
-    news += between(before, climb.player)
   }
 
   (grown, burned) =
