@@ -3,6 +3,7 @@ import ./pictures { Picture, read_png }
 import ./playing { energy, hold, meters, portions, start_climbing, start_on_first_ledge }
 import ./rules/climb { Climb, careful_intent }
 import ./rules/climber { Intent }
+import ./rules/sparing { Sparing }
 import ./rules/water { Strain }
 
 with test_tabs
@@ -27,7 +28,7 @@ fn climb_to_summit(tab: BrowserTab) -> Climb {
   tab.resize(320, 320)  // A small canvas is quicker to draw.
   while climb.outcome is none {
     if climb.player.crab.farm.energy < 5 {
-      _ = climb.eat()
+      _ = climb.eat(Sparing())
       tab.press("e")
       expect energy(tab) == F64(climb.player.crab.farm.energy)
       expect portions(tab) == F64(climb.player.crab.farm.portions())

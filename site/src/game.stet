@@ -8,6 +8,7 @@ import ./draw/sparks { Spark, spark_seconds }
 import ./rules/chimney
 import ./rules/climb { Climb }
 import ./rules/news { News }
+import ./rules/sparing { Sparing }
 import ./rules/vector { Vector }
 import ./rules/verdict { Verdict }
 import ./rules/water { longest_step }
@@ -22,6 +23,10 @@ pub var seed = @named_seed else random_seed()
 pub var climb = Climb(@seed)
 pub var camera = Camera.following(Vector {}, Vector(1.0, 1.0), 1.0)
 pub var flashes = List<Spark>()
+
+// This lasts from one climb to the next.
+pub var sparing = Sparing()
+pub live next_meal = @climb.player.crab.farm.next_meal(@sparing)
 
 pub live is_playing = @phase == :climbing and @climb.outcome is none
 
@@ -80,7 +85,7 @@ task pause_when_away {
 
 pub fn eat() {
   if not @is_playing { return }
-  meal = @climb.eat()
+  meal = @climb.eat(@sparing)
   announce(news.of_meal(meal, @climb.player.crab.pose))
 }
 

@@ -5,7 +5,7 @@ import ./game
 import ./keyboard { Control }
 
 pub view Pad() {
-  live meal = game.climb.player.crab.farm.next_meal().size
+  live meal = game.next_meal.size
 
   <div class="pad" on.contextmenu={event.prevent_default()}>
     <Stick/>

@@ -8,6 +8,7 @@ import ./farm { Bite, Farm, is_meal }
 import ./mats { Mat }
 import ./pose { Pose, Reach }
 import ./sea { Sea }
+import ./sparing { Sparing }
 import ./vector { Vector }
 import ./water { Step }
 
@@ -56,13 +57,13 @@ fn new_crab(feet: Vector) -> Crab { Crab { pose: Pose { feet }, farm: Farm(first
 
 pub fn Climb.meters(self) -> F64 { @player.crab.pose.feet.y / chimney.units_per_meter }
 
-pub fn Climb.eat(edit self) -> List<Bite> {
+pub fn Climb.eat(edit self, sparing: Sparing) -> List<Bite> {
   claim @player.crab.farm.energy == old @player.crab.farm.energy + result.size
   claim @player.crab.farm.portions() == old @player.crab.farm.portions() - result.size
 
   // During a climb a meal is never refused, and afterward the arms are kept for the judging.
   claim if old @outcome is none {
-    is_meal(old @player.crab.farm, @player.crab.farm)
+    is_meal(old @player.crab.farm, @player.crab.farm, sparing)
   } else {
     identical(self, old self)
   }
@@ -70,7 +71,7 @@ pub fn Climb.eat(edit self) -> List<Bite> {
   // Nothing changes but the player's crab.
   claim identical(self, Climb { ..old self, player: Climber { ..old @player, crab: @player.crab } })
 
-  if @outcome is none { @player.crab.eat() } else { [] }
+  if @outcome is none { @player.crab.eat(sparing) } else { [] }
 }
 
 pub fn Climb.advance(edit self, intent: Intent, step: Step) {

@@ -41,7 +41,7 @@ pub fn careful_intent(climb: Climb) -> Intent {
 fn careful_climb(seed: Int) -> Climb {
   var climb = Climb(seed)
   while climb.outcome is none and climb.sea.seconds < 300.0 {
-    if climb.player.crab.farm.energy < 5 { _ = climb.eat() }
+    if climb.player.crab.farm.energy < 5 { _ = climb.eat(Sparing()) }
     climb.advance(careful_intent(climb), 25)
     expect_sound_player(climb)
   }
@@ -56,7 +56,7 @@ test "a careful player gets to the summit with colorful arms, which then stay as
   expect climb.outcome == :summit and Verdict.of(grown).colors >= 2
 
   play(edit climb, Intent { is_waving: true }, 5s)
-  expect climb.eat().size == 0 and climb.player.crab.farm == grown
+  expect climb.eat(Sparing()).size == 0 and climb.player.crab.farm == grown
 }
 
 test "a player who never feeds starves on the way" {
@@ -79,7 +79,7 @@ test "a crab with no energy can't climb until it eats" {
   height = climb.meters()
   play(edit climb, up, 500ms)
   expect climb.meters() == height and climb.outcome is none
-  expect climb.eat().size == 8
+  expect climb.eat(Sparing()).size == 8
   play(edit climb, up, 500ms)
   expect climb.meters() > height
 }
@@ -208,7 +208,7 @@ test "whatever the player does, it stays on the rock, and holds only a ledge tha
   var climb = Climb(seed)
   put_player(edit climb, climb.colony.ledges[first_ledge % climb.colony.ledges.size].spot.point())
   for move in moves {
-    if move.eats { _ = climb.eat() }
+    if move.eats { _ = climb.eat(Sparing()) }
     for _ in 0..move.frames {
       climb.advance(move.intent(), move.step)
       expect_sound_player(climb)

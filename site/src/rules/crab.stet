@@ -2,6 +2,7 @@
 import ./farm { Bite, Farm, is_meal, patch_count }
 import ./pose { Pose, Reach }
 import ./sea { Sea }
+import ./sparing { Sparing }
 import ./water { Step }
 
 const plenty = 70
@@ -41,28 +42,29 @@ pub fn Crab.toil(edit self, portions: F64) {
 }
 
 // The crab has had one meal. It may have begun to comb its arms, but hasn't otherwise moved.
-spec fn has_eaten(before: Crab, after: Crab) -> Bool {
-  is_meal(before.farm, after.farm)
+spec fn has_eaten(before: Crab, after: Crab, sparing: Sparing) -> Bool {
+  is_meal(before.farm, after.farm, sparing)
     and (identical(after.pose, before.pose)
       or (before.pose.combing == 0.0
         and identical(after.pose, Pose { ..before.pose, combing: 1.0 })))
 }
 
-pub fn Crab.eat(edit self) -> List<Bite> {
-  claim has_eaten(old self, self)
+pub fn Crab.eat(edit self, sparing: Sparing) -> List<Bite> {
+  claim has_eaten(old self, self, sparing)
 
-  meal = @farm.eat()
+  meal = @farm.eat(sparing)
   if meal.size > 0 and @pose.combing == 0.0 { @pose.combing = 1.0 }
   meal
 }
 
-// A neighbor feeds itself. It uses up a portion a second, and eats once it has plenty.
+// A neighbor feeds itself. It uses up a portion a second, and eats once it has plenty. It
+// spares nothing.
 pub fn Crab.graze(edit self, sea: Sea, step: Step) {
   claim has_grazed(old self, self, sea, step)
 
   @soak(sea, step)
   @toil(F64(step) / 1000.0)
-  if @farm.portions() > plenty { _ = @eat() }
+  if @farm.portions() > plenty { _ = @eat(Sparing()) }
 }
 
 // Each patch was soaked at its own spot, and then the crab ate just if it had over 70 portions.
@@ -70,7 +72,7 @@ pub spec fn has_grazed(before: Crab, after: Crab, sea: Sea, step: Step) -> Bool 
   any unfed: Crab {
     is_soaked(before, unfed, sea, step)
       and unfed.farm.energy == energy_left(before, F64(step) / 1000.0)
-      and if unfed.farm.portions() > 70 { has_eaten(unfed, after) } else { identical(after, unfed) }
+      and if unfed.farm.portions() > 70 { has_eaten(unfed, after, Sparing()) } else { identical(after, unfed) }
   }
 }
 

@@ -104,10 +104,20 @@ fn Patch.burn(edit self, heat: Int) {
 }
 
 // Takes out the portion at `place`, and the rest close up.
-pub fn Patch.comb(edit self, place: Int) -> Strain {
+pub fn Patch.comb(edit self, place: Int) {
   require 0 <= place < @portions.size
 
+  claim @is_combed_at(old self, place)
+
   @portions.remove(place)
+}
+
+// This patch is just as `before` was, except that the portion at `place` is gone.
+pub spec fn Patch.is_combed_at(self, before: Patch, place: Int) -> Bool {
+  0 <= place < before.portions.size
+    and @portions == before.portions[..place] + before.portions[place + 1..]
+    and @bud == before.bud
+    and @scorch == before.scorch
 }
 
 // This patch is just as `before` was, except that portions may be gone from its tip.

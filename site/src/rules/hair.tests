@@ -57,3 +57,5 @@ test "a scorched patch has to heal before it grows again" {
   soak(edit patch, 5, 15)
   expect not patch.is_scorched() and patch.portions == [:seafoam]
 }
+
+pub fn patch_of(portions: [Strain]) -> Patch { Patch { portions: portions.list() } }

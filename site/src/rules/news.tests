@@ -1,11 +1,12 @@
 import ./climb { Climb, careful_intent, put_player }
+import ./sparing { Sparing }
 
 test "the news of a whole climb accounts for every portion" {
   var climb = Climb(2), news = List<News>(), meals = 0
   while climb.outcome is none {
     before = climb.player
     if climb.player.crab.farm.energy < 5 {
-      meal = climb.eat()
+      meal = climb.eat(Sparing())
       meals += meal.size
       news += of_meal(meal, climb.player.crab.pose)
     } else {
