@@ -30,6 +30,7 @@ fn key_down(event: KeyEvent) -> Bool {
     :eat => game.eat()
     :pause => if is_paused { game.play() } else { game.pause() }
     :mute => if not is_paused { chimes.toggle() }
+    :spare(strain) => game.spare(strain)
   }
 
   true

@@ -3,7 +3,7 @@ import ./pictures { Picture, read_png }
 import ./playing { energy, hold, meters, portions, start_climbing, start_on_first_ledge }
 import ./rules/climb { Climb, careful_intent }
 import ./rules/climber { Intent }
-import ./rules/sparing { Sparing }
+import ./rules/sparing { Sparing, spare }
 import ./rules/water { Strain }
 
 with test_tabs
@@ -21,14 +21,14 @@ fn keys_for(intent: Intent) -> List<Text> {
 }
 
 // Plays the careful player's moves on the page and on the bare rules side by side, a frame at a
-// time, and returns the rules' climb.
-fn climb_to_summit(tab: BrowserTab) -> Climb {
+// time, and returns the rules' climb. `sparing` is what the page has been told to spare.
+fn climb_to_summit(tab: BrowserTab, sparing: Sparing = Sparing()) -> Climb {
   var climb = Climb(1), held = List<Text>()
   for _ in 0..20 { climb.advance(Intent {}, 25) }
   tab.resize(320, 320)  // A small canvas is quicker to draw.
   while climb.outcome is none {
     if climb.player.crab.farm.energy < 5 {
-      _ = climb.eat(Sparing())
+      _ = climb.eat(sparing)
       tab.press("e")
       expect energy(tab) == F64(climb.player.crab.farm.energy)
       expect portions(tab) == F64(climb.player.crab.farm.portions())
@@ -127,6 +127,26 @@ test "a lower score leaves the best alone, even one that this tab hasn't heard o
   expect tab.texts(css(".total")) == ["179 points"]
   expect tab.texts(css(".muted")) == ["Your best is 180 points. Retry chimney 1"]
   expect tab.stored(:local, "best") == "180"
+}
+
+test "the same careful climb scores 213 if it spares six of each mild color and all of each hot one" {
+  set_time_limit(8m)
+  tab = start_climbing()
+  for key in ["1", "2", "2", "3", "4", "4", "5", "6", "6"] { tab.press(key) }
+  _ = climb_to_summit(tab, sparing: spare(six: [:seafoam, :blush, :lagoon], all: [
+    :brimstone, :rust, :orchid,
+  ]))
+  wait(500ms)
+  expect tab.texts(css(".tally li")) == [
+    "Seafoam mild sulfur 17 × 2 34",
+    "Brimstone hot sulfur 15 × 3 45",
+    "Blush mild iron 14 × 2 28",
+    "Rust hot iron 0 × 3 0",
+    "Lagoon mild methane 7 × 2 14",
+    "Orchid hot methane 4 × 3 12",
+    "Colors with 6 or more 4 × 20 80",
+  ]
+  expect tab.texts(css(".total")) == ["213 points"]
 }
 
 test "a climb that's lost sets no best, whatever grew on the way" {

@@ -11,7 +11,7 @@ import ./rules/news { News }
 import ./rules/sparing { Sparing }
 import ./rules/vector { Vector }
 import ./rules/verdict { Verdict }
-import ./rules/water { longest_step }
+import ./rules/water { Strain, longest_step }
 
 pub type Phase = title | climbing | paused
 
@@ -88,6 +88,8 @@ pub fn eat() {
   meal = @climb.eat(@sparing)
   announce(news.of_meal(meal, @climb.player.crab.pose))
 }
+
+pub fn spare(strain: Strain) { @sparing.cycle(strain) }
 
 fn announce(changes: [News]) {
   now = @climb.sea.seconds

@@ -1,5 +1,6 @@
 // What each key does.
 import widgets/shortcuts
+import ./rules/water { Strain }
 
 pub type Control = left | right | up | down | wave | grip
 
@@ -21,7 +22,10 @@ pub fn lets_go(lifted: KeyEvent, code: Str) -> Bool {
     or if control_for(code) == :grip { not lifted.shift } else { lifted.key == "Meta" }
 }
 
-pub type Shortcut = eat | pause | mute
+pub type Shortcut = eat | pause | mute | spare(Strain)
+
+// The key that spares a color.
+pub fn digit_for(strain: Strain) -> Int { Int(strain) + 1 }
 
 const commands = [
   shortcuts.Command { id: Shortcut.eat, label: "Eat", keys: "e" },
@@ -34,6 +38,12 @@ const commands = [
 // key that steers, so the key in its QWERTY place works too.
 pub fn shortcut_for(event: KeyEvent) -> Shortcut? {
   if control_for(event.code) is not none { return none }
+
+  // The digits go by their places alone, since with Shift, or in France, they type something else.
+  if Strain.all.first_where(strain => event.code == "Digit{digit_for(strain)}") is some(strain) {
+    return if event.ctrl or event.meta or event.alt { none } else { :spare(strain) }
+  }
+
   typing(event.key, event) else typing(try event.code.strip_prefix("Key"), event)
 }
 

@@ -72,3 +72,21 @@ test "a key that comes up lets go of itself, and of any that may have come up un
     expect held.filter(code => not lets_go(lifted, code)).join(" ") == left
   }
 }
+
+test "the keys in the places of 1 to 6 spare the six colors, whatever they type" {
+  colors = [Strain.seafoam, :brimstone, :blush, :rust, :lagoon, :orchid]
+  for row in ["123456", "!@#$%^", "&é\"'(-", "+ěščřž"] {
+    for i, typed in row.chars.list() {
+      key = KeyEvent { code: "Digit{i + 1}", key: "{typed}" }
+      expect shortcut_for(key) == :spare(colors[i])
+      expect shortcut_for(KeyEvent { ..key, shift: true }) == :spare(colors[i])
+      expect shortcut_for(KeyEvent { ..key, ctrl: true }) is none
+      expect shortcut_for(KeyEvent { ..key, alt: true }) is none
+      expect shortcut_for(KeyEvent { ..key, meta: true }) is none
+    }
+  }
+
+  for (code, key) in [("Digit0", "0"), ("Digit7", "7"), ("Digit8", "1"), ("Numpad1", "1")] {
+    expect pressing(code, key) is none
+  }
+}
