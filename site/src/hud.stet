@@ -71,13 +71,13 @@ pub view Height() {
 }
 
 pub view Advice() {
-  var shown = advice_for(game.climb)
+  var shown = advice_for(game.climb, game.sparing)
 
   // Advice that changed on every frame would flicker too fast to read.
   task refresh {
     loop {
       await sleep(600ms)
-      @shown = advice_for(game.climb)
+      @shown = advice_for(game.climb, game.sparing)
     }
   }
 

@@ -1,13 +1,21 @@
 import ./climb { careful_intent, play, put_player, scorch_player }
 import ./climber { Intent }
+import ./sparing { spare }
 import ./vector { Vector }
+import ./water { Strain }
 
 // Each piece of advice that's given while the player does one thing, in the order it first comes.
-fn heard(edit climb: Climb, intent: Intent, time: Duration) -> List<Advice> {
+fn heard(
+  edit climb: Climb,
+  intent: Intent,
+  time: Duration,
+  sparing: Sparing = Sparing(),
+) -> List<Advice> {
   var all = List<Advice>()
   for _ in 0..time.ms() / 25 {
     climb.advance(intent, 25)
-    if not all.has(advice_for(climb)) { all.push(advice_for(climb)) }
+    advice = advice_for(climb, sparing)
+    if not all.has(advice) { all.push(advice) }
   }
 
   all
@@ -15,7 +23,7 @@ fn heard(edit climb: Climb, intent: Intent, time: Duration) -> List<Advice> {
 
 test "the advice follows a first dance, from the seabed to a fall" {
   var climb = Climb(1)
-  expect advice_for(climb) == :out_of_reach
+  expect advice_for(climb, Sparing()) == :out_of_reach
   expect heard(edit climb, Intent { heading: Vector(0.0, 1.0) }, 2400ms) == [:clinging]
   expect heard(edit climb, Intent {}, 500ms) == [:in_reach]
   gentle = Intent { is_waving: true, target: Vector(-20.0, 100.0) }
@@ -36,6 +44,28 @@ test "a crab with food is told to eat as its energy runs down" {
   put_player(edit climb, Vector(400.0, 0.0))
   play(edit climb, Intent {}, 2s)
   expect heard(edit climb, Intent { is_gripping: true }, 45s) == [:out_of_reach, :hungry, :spent]
+}
+
+test "a crab is told to spare less in place of eating, but only if it has food and it's all spared" {
+  var climb = Climb(1)
+  while climb.player.crab.farm.portions() == 0 { climb.advance(careful_intent(climb), 25) }
+  put_player(edit climb, Vector(400.0, 0.0))
+  play(edit climb, Intent {}, 2s)
+  grown = Strain.all.filter(strain => climb.player.crab.farm.portions_of(strain) > 0)
+  (sparing, wanted): (Sparing, List<Advice>) = each(
+    (spare(all: grown), [:out_of_reach, :hungry_sparing, :spent_sparing]),
+    (spare(six: grown), [:out_of_reach, :hungry_sparing, :spent_sparing]),
+    (spare(all: [:rust, :orchid]), [:out_of_reach, :hungry, :spent]),
+  )
+  expect heard(edit climb, Intent { is_gripping: true }, 45s, sparing: sparing) == wanted
+  expect climb.outcome is none
+}
+
+test "a crab with bare arms is told to grow food, whatever is spared" {
+  var climb = Climb(1)
+  put_player(edit climb, Vector(400.0, 0.0))
+  expect heard(edit climb, Intent { is_gripping: true }, 30s, sparing: spare(all: Strain.all))
+    == [:out_of_reach, :starving]
 }
 
 test "a crab whose hair in the fringe can't grow is told to try another reach" {

@@ -72,7 +72,11 @@ pub spec fn has_grazed(before: Crab, after: Crab, sea: Sea, step: Step) -> Bool 
   any unfed: Crab {
     is_soaked(before, unfed, sea, step)
       and unfed.farm.energy == energy_left(before, F64(step) / 1000.0)
-      and if unfed.farm.portions() > 70 { has_eaten(unfed, after, Sparing()) } else { identical(after, unfed) }
+      and if unfed.farm.portions() > 70 {
+        has_eaten(unfed, after, Sparing())
+      } else {
+        identical(after, unfed)
+      }
   }
 }
 
