@@ -12,7 +12,8 @@ small { font-size: 0.93em; opacity: 0.75 }
 .balance .bar { background: linear-gradient(90deg, #a8382a, #22344a 25% 75%, #a8382a) }
 .balance .bar span { top: 50%; width: 0.8rem; height: 0.8rem; translate: -50% -50% }
 
-.arms { margin-left: auto }
+/* Where this is taller than the gauges, it mustn't push down the round buttons under them. */
+.arms { margin: 0 0 -3rem auto }
 .arms p { display: flex; justify-content: space-between }
 .patches { display: flex; gap: 2px; margin-top: 0.45rem }
 .patch {
@@ -33,7 +34,7 @@ small { font-size: 0.93em; opacity: 0.75 }
 
 .height {
   position: absolute;
-  inset: 30% 1rem max(38%, 14.5rem) auto;
+  inset: max(30%, 13.5rem) 1rem max(38%, 14.5rem) auto;
   width: 0.4rem;
   border-radius: 1rem;
   background: linear-gradient(0deg, #54f0b8, #ffde3c 33.3%, #ff8ac4 33.3%, #ff9236 66.7%, #42beff 66.7%, #b676ff);
@@ -50,6 +51,15 @@ small { font-size: 0.93em; opacity: 0.75 }
 @media (max-width: 600px), (max-height: 520px) {
   .gauges, .arms { gap: 0.2rem; width: 11.5rem; padding: 0.45rem 0.55rem 0.65rem; font-size: 0.72rem }
   .advice-slot { font-size: 0.8rem; line-height: 1.25 }
+}
+
+/* Here a taller Arms panel would hide the crab, so the chart makes room for the colors. */
+@media (max-width: 600px), (max-height: 520px), (max-width: 999px) and (max-height: 719px) {
+  .arms { margin-bottom: 0; padding-block: 0.2rem; line-height: 1.15 }
+  .arms p { margin: 0 }
+  .patches { margin-top: 1px }
+  .patch { height: 2.5rem; border-bottom-width: 3px }
+  .height { top: 30% }
 }
 
 /* Where there's room, the advice goes between the stick and the buttons. */

@@ -1,5 +1,6 @@
 // The gauges that show during a climb.
 import page
+import ./colors
 import ./game
 import ./rules/advice { advice_for }
 import ./rules/chimney
@@ -57,6 +58,7 @@ pub view Arms() {
         </div>
       }
     </div>
+    <colors.Chips/>
   </div>
 }
 

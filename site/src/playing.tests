@@ -1,5 +1,6 @@
 // Helpers for the page's tests.
 import test_tabs { BrowserTab, css, open_blank_tab, wait }
+import ./rules/water { Strain }
 
 // Frames are slow to draw in a test, so this asks for few.
 pub fn start_climbing() -> BrowserTab {
@@ -46,6 +47,27 @@ pub fn start_on_first_ledge() -> BrowserTab {
   hold(tab, ["left"], 250ms)
   tab
 }
+
+// This grows 15 Seafoam and 7 Brimstone, and leaves Shift and Space down.
+pub fn start_dancing() -> BrowserTab {
+  tab = start_on_first_ledge()
+  tab.resize(320, 450)  // A small canvas is quicker to draw.
+  for key in ["shift", "space"] { tab.key_down(key) }
+  wait(10s)
+  tab
+}
+
+// Each color's count in the Arms panel, with a ! if it's ticked.
+pub fn counts(tab: BrowserTab) -> Text {
+  Strain.all
+    .map(strain => {
+      count = ".chips .strain-{strain.name} .count"
+      tab.texts(css(count))[0] + "!".repeat(tab.count(css("{count}.reached svg")))
+    })
+    .join(" ")
+}
+
+pub fn settings(tab: BrowserTab) -> Text { tab.texts(css(".chips .setting")).join(" ") }
 
 // The controls that the pad shows as held.
 pub fn lit(tab: BrowserTab) -> List<Text> {

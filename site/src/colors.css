@@ -1,0 +1,27 @@
+.count {
+  display: flex;
+  align-items: center;
+  justify-content: center;
+  border: 1px solid var(--strain);
+  border-radius: 0.3em;
+  font-weight: 600;
+  font-variant-numeric: tabular-nums;
+}
+.reached { background: var(--strain); color: #06122a }
+.count :global(svg) { flex: none; width: 0.75em; height: 0.75em; stroke-width: 4 }
+
+.setting { border-radius: 0.3em; color: #bccbd8; text-align: center }
+.spares-six, .spares-everything { color: #fff6e4; font-weight: 700; box-shadow: inset 0 0 0 1px #fff6e4 }
+.spares-everything { background: #fff6e4; color: #06122a }
+
+/* The buttons touch, so that no press falls between them and starts a wave. */
+.chips { display: flex; margin: 0 -0.5rem -0.5rem; pointer-events: auto; touch-action: none }
+.chips button { display: grid; flex: 1; grid-template-columns: 100%; gap: 2px; min-width: 0; padding: 0.4rem 2px 0.3rem; font-size: 0.8rem; line-height: 1.25; text-align: center }
+.initials { color: var(--strain) }
+
+/* These are the windows in which hud.css keeps the Arms panel short. */
+@media (max-width: 600px), (max-height: 520px), (max-width: 999px) and (max-height: 719px) {
+  .chips { margin: 0 -0.4rem -0.2rem }
+  .chips button { gap: 1px; padding: 1px 0.5px 0.2rem; font-size: 10px; line-height: 12px; letter-spacing: -0.03em }
+  .chips .count { font-size: 11px; line-height: 11px }
+}

@@ -1,0 +1,118 @@
+import test_tabs { BrowserTab, css, open_blank_tab, wait }
+import ./playing { counts, energy, hold, lit, settings, start_climbing, start_dancing }
+
+with test_tabs
+
+fn chip(strain: Strain) -> Text { css(".chips .strain-{strain.name}") }
+
+fn tap_with(tab: BrowserTab, finger: Int, target: Str) {
+  tab.finger_down(target, 10.0, 10.0, finger: finger)
+  tab.finger_up(finger: finger)
+}
+
+test "a crab with no energy and only spared food hasn't lost, and is told to spare less" {
+  set_time_limit(4m)
+  tab = start_dancing()
+  for key in ["1", "1", "2", "2"] { tab.press(key) }
+  wait(23s)
+  expect tab.texts(css(".chips .strain-brimstone .count")) == ["14"]
+  wait(2s)
+  expect (energy(tab), counts(tab)) == (0.0, "48! 13! 0 0 0 0") and tab.is_disabled("Eat")
+  tab.press("e")
+  expect (energy(tab), counts(tab)) == (0.0, "48! 13! 0 0 0 0")
+  expect tab.texts(css(".advice")) == ["Too weak to climb, wave or grip. Spare less, and eat!"]
+
+  tab.press("2")
+  tab.press("e")
+  expect (energy(tab), counts(tab)) == (8.0, "48! 5 0 0 0 0")
+}
+
+test "each press of a color in the Arms panel counts once, and starts no wave" {
+  set_time_limit(120s)
+  tab = start_climbing()
+  for strain in Strain.all {
+    tab.point_at(chip(strain), 1.0, 20.0)
+    tab.pointer_down()
+    expect lit(tab) == []
+    tab.pointer_up()
+  }
+
+  expect settings(tab) == "six six six six six six"
+  tab.double_click(chip(:seafoam))
+  tab.tap(chip(:blush))
+  tab.press_in(chip(:lagoon), "enter")
+  expect settings(tab) == "none six all six all six"
+
+  // No menu opens to let go of Up, and Space still waves while a color has the focus.
+  tab.key_down("up")
+  tab.right_click(chip(:rust))
+  tab.key_down("space")
+  expect lit(tab) == ["up", "Wave"]
+  tab.key_up("space")
+  expect settings(tab) == "none six all six all six"
+}
+
+test "a third finger spares a color, and all six can be read on a small phone" {
+  set_time_limit(4m)
+  tab = open_blank_tab()
+  tab.add_touch_screen()
+  tab.set_frame_rate(4)
+  tab.resize(375, 550)
+  tab.visit("/?chimney=1")
+  tab.tap("Start climbing")
+  wait(500ms)
+  hold(tab, ["up"], 2500ms)
+  hold(tab, ["left"], 250ms)
+  tab.finger_down("Grip", 30.0, 30.0)
+  tab.finger_down("Wave", 30.0, 30.0, finger: 2)
+  wait(10s)
+  tap_with(tab, 3, chip(:brimstone))
+  expect (settings(tab), lit(tab)) == ("none six none none none none", ["Wave", "Grip"])
+  expect counts(tab) == "15! 7! 0 0 0 0"
+  expect Strain.all[..3].map(strain => tab.name_of(chip(strain))) == [
+    "Seafoam, 15 portions, enough for the bonus, spare none",
+    "Brimstone, 7 portions, enough for the bonus, spare six",
+    "Blush, 0 portions, spare none",
+  ]
+
+  for (width, height) in [(375, 550), (320, 450), (568, 250)] {
+    tab.resize(width, height)
+    panel = tab.bounding_box(css(".arms"))
+    expect tab.bounding_boxes(css(".panel")).count(other => other.overlaps(panel)) == 1
+    labels = tab.bounding_boxes(css(".chips .count, .chips .setting"))
+    expect labels.size == 12
+    for label in labels {
+      expect labels.count(other => other.overlaps(label)) == 1 and label.height >= 12.0
+      expect panel.x <= label.x and label.x + label.width <= panel.x + panel.width
+      expect label.y + label.height <= panel.y + panel.height
+    }
+
+    for strain in Strain.all { expect not tab.overflows_horizontally(chip(strain)) }
+  }
+}
+
+test "in the smallest windows, the Arms panel and the advice take no more room than before sparing" {
+  set_time_limit(120s)
+  tab = start_climbing()
+  for (width, height, panel_width, advice_height) in [
+    (320, 450, 150.5, 46.8), (568, 250, 184.0, 46.8),
+  ] {
+    tab.resize(width, height)
+    panel = tab.bounding_box(css(".arms"))
+    expect panel.width <= panel_width and panel.height <= 105.9
+    expect tab.bounding_box(css(".advice-slot")).height <= advice_height
+  }
+}
+
+test "the Arms panel leaves the height's label room at the top of its track" {
+  set_time_limit(120s)
+  tab = start_climbing()
+  for (width, height) in [
+    (320, 450), (568, 250), (601, 521), (601, 720), (1000, 521), (1280, 800),
+  ] {
+    tab.resize(width, height)
+    (panel, label) = (tab.bounding_box(css(".arms")), tab.bounding_box(css(".height p")))
+    highest = tab.bounding_box(css(".height")).y - label.height / 2.0
+    expect (width, height, panel.y + panel.height <= highest) == (width, height, true)
+  }
+}
