@@ -5,6 +5,7 @@ import ./playing { hold, start_climbing, start_on_first_ledge }
 import ./rules/chimney { Ledge }
 import ./rules/climb { Climb, play }
 import ./rules/climber { Intent }
+import ./rules/sparing { spare }
 
 with test_tabs
 
@@ -81,6 +82,27 @@ test "each patch is drawn in the colors that grew on it, and each neighbor where
   for neighbor in nearby {
     shell = color_at(tab, climb, neighbor.spot.point() + Vector(0.0, 22.0))
     expect 125 < shell.r < 150 and 140 < shell.b < 175
+  }
+}
+
+test "the crumbs have the color that was eaten, and not that of the spared tips above it" {
+  set_time_limit(120s)
+  (tab, danced) = dance()
+  var climb = danced
+  hold(tab, ["shift", "space"], 3s)
+  play(edit climb, Intent { is_waving: true, is_gripping: true }, 3s)
+  for key in ["2", "2", "e"] { tab.press(key) }
+  meal = climb.eat(spare(all: [:brimstone]))
+  starts = meal.map(bite => climb.player.crab.pose.patch_spot(bite.patch))
+  expect starts.size == 8
+
+  // After 500 of their 700 milliseconds, they're 25/49 of the way to the mouth.
+  wait(500ms)
+  play(edit climb, Intent {}, 500ms)
+  for start in starts {
+    crumb = start.mixed(climb.player.crab.pose.body(), 25.0 / 49.0)
+    TestColor { r, g, b, .. } = color_at(tab, climb, crumb)
+    expect r < 110 and g > 200 and b > 160
   }
 }
 

@@ -28,6 +28,7 @@ small { font-size: 0.93em; opacity: 0.75 }
 }
 .patch:nth-child(8) { margin-right: 0.5rem }
 .patch i { height: calc(100% / 6 - 1px); border-radius: 2px; background: var(--strain) }
+.patch .marked { background-image: radial-gradient(circle closest-side, #06122a 55%, transparent 70%) }
 .growing { border-color: #fff6e4; background: #263d56 }
 .scorched { border-color: #7a4a36; background: #3d261f }
 .scalded { border-color: #ff5c42; background: #6b221a }
@@ -58,7 +59,7 @@ small { font-size: 0.93em; opacity: 0.75 }
   .arms { margin-bottom: 0; padding-block: 0.2rem; line-height: 1.15 }
   .arms p { margin: 0 }
   .patches { margin-top: 1px }
-  .patch { height: 2.5rem; border-bottom-width: 3px }
+  .patch { height: 2.7rem; border-bottom-width: 3px }
   .height { top: 30% }
 }
 

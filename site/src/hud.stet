@@ -5,7 +5,7 @@ import ./game
 import ./rules/advice { advice_for }
 import ./rules/chimney
 import ./rules/climber { comfortable_degrees }
-import ./rules/farm { most_energy, patch_count, patches_per_arm }
+import ./rules/farm { Bite, most_energy, patch_count, patches_per_arm }
 import ./rules/sea
 
 pub view Gauges() {
@@ -35,7 +35,7 @@ pub view Gauges() {
 
 fn percent(share: F64) -> Int { (share * 100.0).round().to_int_clamped(-100, 100) }
 
-// A chart of both arms, spread out from the left claw to the right.
+// A chart of both arms, spread out from the left claw to the right. It marks the next meal.
 pub view Arms() {
   live portions = game.climb.player.crab.farm.portions()
   live patches = game.climb.player.crab.farm.patches
@@ -53,7 +53,10 @@ pub view Arms() {
           class.scorched={@patches[i].is_scorched()}
         >
           for place, strain in @patches[i].portions key place {
-            <i class="strain-{strain.name}"></i>
+            <i
+              class="strain-{strain.name}"
+              class.marked={game.next_meal.has(Bite { patch: i, place, strain })}
+            ></i>
           }
         </div>
       }

@@ -1,5 +1,5 @@
 import ./climb { Climb, careful_intent, put_player }
-import ./sparing { Sparing }
+import ./sparing { Sparing, spare }
 
 test "the news of a whole climb accounts for every portion" {
   var climb = Climb(2), news = List<News>(), meals = 0
@@ -19,6 +19,19 @@ test "the news of a whole climb accounts for every portion" {
     (news.count(item => item is :grew(_, _)), news.count(item => item is :burned(_)))
   expect burned > 0 and news.count(item => item is :eaten(_, _)) == meals
   expect grown - burned - meals == climb.player.crab.farm.portions()
+}
+
+test "a meal's news has the colors that the arms lost, even from under spared tips" {
+  var climb = Climb(1)
+  while climb.player.crab.farm.portions() < 24 { climb.advance(careful_intent(climb), 25) }
+  before = climb.player.crab.farm
+  meal = climb.eat(spare(six: [:brimstone]))
+  expect meal.any(bite => climb.player.crab.farm.patches[bite.patch].portions.size > bite.place)
+  news = of_meal(meal, climb.player.crab.pose)
+  for strain in Strain.all {
+    lost = before.portions_of(strain) - climb.player.crab.farm.portions_of(strain)
+    expect news.count(item => item is :eaten(eaten, _) and eaten == strain) == lost
+  }
 }
 
 test "a fall is news just once" {
