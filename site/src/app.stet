@@ -41,6 +41,7 @@ fn key_down(event: KeyEvent) -> Bool {
 fn listen() {
   window.on_keydown(event => hear(event, key => key_down(key)), capture: true)
   window.on_keyup(event => hear(event, key => controls.key_up(key)), capture: true)
+  window.on_pointerdown(event => controls.note_pointer(event.is_primary), capture: true)
   window.on_pointerup(event => controls.lift(event.pointer_id), capture: true)
   window.on_pointercancel(event => controls.lift(event.pointer_id), capture: true)
 

@@ -43,7 +43,7 @@ footer button { flex: 1 }
 
 @media (max-width: 600px), (max-height: 520px) {
   .story { gap: 0.65rem; padding: 1.1rem; font-size: 0.875rem }
-  .instructions { gap: 0.25rem }
+  .instructions { gap: 0.15rem; line-height: 1.25 }
   .tally { gap: 0 }
   h1 { font-size: 2.1rem }
   h2 { font-size: 1.5rem }

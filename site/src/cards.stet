@@ -1,5 +1,6 @@
 // The cards that open and close a climb.
 import widgets/dialog
+import ./colors
 import ./controls
 import ./game
 import ./portrait
@@ -40,6 +41,11 @@ view Instructions() {
     <li>
       <b>"Eat"</b> <span class="for-keys">" with E"</span> " for energy, but save some to show."
     </li>
+    <li>
+      <b>"Spare"</b>
+      " a color from meals: press its count"
+      <span class="for-keys">", or 1 to 6"</span> "."
+    </li>
   </ul>
 }
 
@@ -51,15 +57,7 @@ pub view Paused() {
       <p>
         "Food grows from {water.mild}°C, and hair scorches from {water.scalding}°C. At the summit, each color with {verdict.portions_for_a_color} portions or more earns {verdict.points_per_color} extra points."
       </p>
-      <ul class="tally">
-        for strain in Strain.all {
-          <li class="strain-{strain.name}">
-            <StrainName strain={strain}/>
-            <small>"points a portion "</small>
-            <b>{verdict.points_per_portion(strain)}</b>
-          </li>
-        }
-      </ul>
+      <colors.Rows/>
       <footer>
         <button on.click={game.start_over()}>"Start over"</button>
         <button
@@ -73,12 +71,6 @@ pub view Paused() {
       </footer>
     </div>
   </dialog.Dialog>
-}
-
-view StrainName(strain: Strain) {
-  warmth = if strain.loves_heat { "hot" } else { "mild" }
-
-  <span>"{strain.label} " <small>"{warmth} {strain.mineral.name} "</small></span>
 }
 
 // The card takes the focus in place of its button, which a Space that's still held would press.
@@ -137,7 +129,7 @@ view Judging() {
     for strain in Strain.all {
       (portions, each_worth) = (@farm.portions_of(strain), verdict.points_per_portion(strain))
       <li class="strain-{strain.name}" class.absent={portions == 0}>
-        <StrainName strain={strain}/>
+        <span>"{strain.label} " <small>"{colors.habitat(strain)} "</small></span>
         <small>"{portions} × {each_worth} "</small>
         <b>{portions * each_worth}</b>
       </li>

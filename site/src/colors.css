@@ -17,7 +17,26 @@
 /* The buttons touch, so that no press falls between them and starts a wave. */
 .chips { display: flex; margin: 0 -0.5rem -0.5rem; pointer-events: auto; touch-action: none }
 .chips button { display: grid; flex: 1; grid-template-columns: 100%; gap: 2px; min-width: 0; padding: 0.4rem 2px 0.3rem; font-size: 0.8rem; line-height: 1.25; text-align: center }
-.initials { color: var(--strain) }
+.initials, .name { color: var(--strain) }
+
+.rows { margin: 0; padding: 0; list-style: none }
+.rows li { margin: 0; border-top: 1px solid #2a3c52 }
+.rows button {
+  display: grid;
+  grid-template-columns: auto 1fr 2.3rem 5rem;
+  align-items: center;
+  gap: 0 0.4rem;
+  width: 100%;
+  min-height: 3rem;
+  padding: 0.25rem 0;
+  font-size: 0.875rem;
+  line-height: 1.4;
+  text-align: start;
+  touch-action: manipulation;
+}
+.rows kbd { grid-row: span 2 }
+.rows small { grid-column: 2 / -1; color: #bccbd8; font-size: 0.75rem }
+.name { font-weight: 600 }
 
 /* These are the windows in which hud.css keeps the Arms panel short. */
 @media (max-width: 600px), (max-height: 520px), (max-width: 999px) and (max-height: 719px) {

@@ -1,14 +1,27 @@
 // The six colors, with how much there is of each and how much is spared. A press spares more.
 import icons { Icon }
+import ./controls
 import ./game
-import ./rules/verdict { portions_for_a_color }
+import ./keyboard
+import ./rules/verdict { points_per_portion, portions_for_a_color }
 import ./rules/water { Strain }
 
 fn portions_of(strain: Strain) -> Int { game.climb.player.crab.farm.portions_of(strain) }
 
-// These fit in the Arms panel.
+// What a screen reader says after a count, in place of the tick.
+fn unit_for(portions: Int) -> Text {
+  if portions >= portions_for_a_color { return "portions, enough for the bonus" }
+  if portions == 1 { "portion" } else { "portions" }
+}
+
+pub fn habitat(strain: Strain) -> Text {
+  warmth = if strain.loves_heat { "hot" } else { "mild" }
+  "{warmth} {strain.mineral.name}"
+}
+
+// These fit in the Arms panel. A long press mustn't open the browser's menu, here or in the pause's
+// list, since that lets go of everything.
 pub view Chips() {
-  // A long press would open the browser's menu, and that lets go of everything.
   <div class="chips" on.contextmenu={event.prevent_default()}>
     for strain in Strain.all { <Chip strain={strain}/> }
   </div>
@@ -18,11 +31,10 @@ pub view Chips() {
 view Chip(strain: Strain) {
   live portions = portions_of(strain)
   live spared = game.sparing.of(strain)
-  live bonus = if @portions >= portions_for_a_color { ", enough for the bonus" } else { "" }
 
   <button
     class="plain strain-{strain.name}"
-    aria-label="{strain.label}, {@portions.with_noun("portion", "portions")}{@bonus}, spare {@spared.label}"
+    aria-label="{strain.label}, {@portions} {unit_for(@portions)}, spare {@spared.label}"
     tabindex="-1"
     on.pointerdown={if event.button == 0 { game.spare(strain) }}
     on.click={if event.click_count == 0 { game.spare(strain) }}
@@ -30,6 +42,40 @@ view Chip(strain: Strain) {
     <span class="initials">{strain.label.first_bytes(2)}</span>
     <Count portions={@portions}/>
     <span class="setting spares-{@spared.name}">{@spared.label}</span>
+  </button>
+}
+
+// The pause's list.
+pub view Rows() {
+  <ul class="rows" on.contextmenu={event.prevent_default()}>
+    for strain in Strain.all { <li><Row strain={strain}/></li> }
+  </ul>
+}
+
+// This goes by the click, so that neither a scroll nor a double tap on Pause spares anything. A
+// finger that makes no click counts when it's lifted from the row that it went down on.
+view Row(strain: Strain) {
+  live portions = portions_of(strain)
+  live spared = game.sparing.of(strain)
+  var pointer: Int? = none
+
+  fn lift(event: PointerEvent) {
+    is_inside = 0.0 <= event.x <= event.width and 0.0 <= event.y <= event.height
+    if controls.is_multitouch and @pointer == event.id and is_inside { game.spare(strain) }
+  }
+
+  <button
+    class="plain strain-{strain.name}"
+    on.pointerdown={@pointer = event.id}
+    on.pointerup={lift(event)}
+    on.click={if event.click_count == 0 or not controls.is_multitouch { game.spare(strain) }}
+  >
+    <kbd>{keyboard.digit_for(strain)}</kbd>
+    <span class="name">" {strain.label} "</span>
+    <Count portions={@portions}/>
+    <span class="sr-only">" {unit_for(@portions)}, "</span>
+    <span class="setting spares-{@spared.name}">"spare {@spared.label}"</span>
+    <small>" {habitat(strain)}, {points_per_portion(strain)} points a portion"</small>
   </button>
 }
 

@@ -5,6 +5,8 @@ with test_tabs
 
 fn chip(strain: Strain) -> Text { css(".chips .strain-{strain.name}") }
 
+fn row(strain: Strain) -> Text { css(".rows .strain-{strain.name}") }
+
 fn tap_with(tab: BrowserTab, finger: Int, target: Str) {
   tab.finger_down(target, 10.0, 10.0, finger: finger)
   tab.finger_up(finger: finger)
@@ -115,4 +117,120 @@ test "the Arms panel leaves the height's label room at the top of its track" {
     highest = tab.bounding_box(css(".height")).y - label.height / 2.0
     expect (width, height, panel.y + panel.height <= highest) == (width, height, true)
   }
+}
+
+test "colors can be spared in a pause, and stay so through Start over but not a reload" {
+  set_time_limit(120s)
+  tab = start_climbing()
+  tab.press("p")
+  tab.click(row(:rust))
+  tab.key_down("6")
+  tab.key_repeat("6")
+  tab.key_up("6")
+  tab.press("ctrl+3")
+  expect tab.is_visible("Paused")
+  expect tab.texts(css(".rows .setting"))
+    == ["spare none", "spare none", "spare none", "spare six", "spare none", "spare six"]
+  tab.click("Start over")
+  expect settings(tab) == "none none none six none six"
+
+  tab.reload()
+  tab.press("1")  // There's no climb yet.
+  tab.click("Start climbing")
+  expect settings(tab) == "none none none none none none"
+}
+
+test "choices last through Retry and New chimney" {
+  set_time_limit(4m)
+  tab = start_climbing()
+  tab.resize(320, 320)
+  for key in ["3", "5", "5"] { tab.press(key) }
+  for way in ["Retry chimney 1", "New chimney"] {
+    hold(tab, ["up", "right"], 19s)
+    tab.press("1")  // The climb is over.
+    tab.click(way)
+    expect settings(tab) == "none none six none all none"
+  }
+}
+
+test "the pause's list has each color's key, name, count and setting, in rows that fit a thumb" {
+  set_time_limit(120s)
+  tab = start_dancing()
+  for key in ["2", "4", "4", "p"] { tab.press(key) }
+  expect Strain.all.map(strain => tab.name_of(row(strain))) == [
+    "1 Seafoam 15 portions, enough for the bonus, spare none mild sulfur, 2 points a portion",
+    "2 Brimstone 7 portions, enough for the bonus, spare six hot sulfur, 3 points a portion",
+    "3 Blush 0 portions, spare none mild iron, 2 points a portion",
+    "4 Rust 0 portions, spare all hot iron, 3 points a portion",
+    "5 Lagoon 0 portions, spare none mild methane, 2 points a portion",
+    "6 Orchid 0 portions, spare none hot methane, 3 points a portion",
+  ]
+  expect tab.count(css(".rows .reached svg")) == 2
+  expect tab.texts(css(".instructions li"))
+    .has("Spare a color from meals: press its count, or 1 to 6.")
+  for (width, height) in [(320, 450), (568, 250), (1280, 800)] {
+    tab.resize(width, height)
+    expect tab.bounding_boxes(css(".rows button")).all(box => box.height >= 44.0)
+    expect not tab.overflows_horizontally(css("dialog"))
+  }
+}
+
+test "each press of a row counts once, whatever other fingers are down, and lets go of nothing" {
+  set_time_limit(4m)
+  tab = start_climbing()
+  tab.resize(400, 800)
+  tab.set_frame_rate(1)
+  tab.finger_down("Grip", 30.0, 30.0)
+  tab.press("p")
+  tap_with(tab, 2, row(:seafoam))
+  tab.finger_down(row(:blush), 10.0, 10.0, finger: 2)
+  tab.finger_up()
+  tap_with(tab, 3, row(:rust))
+  tab.finger_up(finger: 2)
+  expect settings(tab) == "six none six six none none"
+
+  tab.key_down("shift")
+  tab.tap(row(:rust))
+  tab.double_click(row(:blush))
+  tab.right_click(row(:lagoon))
+  tab.press_in(row(:orchid), "space")
+  tab.press("enter")
+  expect settings(tab) == "six none none all none all"
+  expect tab.is_visible("Paused") and lit(tab) == ["Grip"]
+}
+
+test "scrolling the pause's list, or sliding off a row, spares nothing" {
+  set_time_limit(120s)
+  tab = start_climbing()
+  tab.resize(320, 450)
+  tab.finger_down("Grip", 30.0, 30.0)
+  tab.press("p")
+  tab.finger_down(row(:rust), 50.0, 20.0, finger: 2)
+  tab.finger_move(row(:rust), 50.0, 120.0, finger: 2)
+  for finger in [2, 1] { tab.finger_up(finger: finger) }
+
+  top = tab.bounding_box(row(:rust)).y
+  tab.finger_down(row(:rust), 50.0, 20.0)
+  tab.finger_move(row(:rust), 50.0, 80.0)
+  tab.finger_up()
+  expect tab.bounding_box(row(:rust)).y > top
+
+  for (from, to) in [(Strain.blush, Strain.rust), (:rust, :blush)] {
+    tab.point_at(row(from), 50.0, 20.0)
+    tab.pointer_down()
+    tab.point_at(row(to), 50.0, 20.0)
+    tab.pointer_up()
+  }
+
+  expect settings(tab) == "none none none none none none" and tab.is_visible("Paused")
+}
+
+test "a double click on Pause doesn't press the row that opens under it" {
+  set_time_limit(120s)
+  tab = start_climbing()
+  tab.resize(568, 250)
+  button = tab.bounding_box("Pause")
+  tab.double_click("Pause")
+  expect tab.bounding_boxes(css(".rows button")).any(box => box.overlaps(button))
+  expect settings(tab) == "none none none none none none"
 }
