@@ -4,7 +4,7 @@ import ./chimney
 import ./climber { Climber, Intent }
 import ./colony { Colony, Neighbor, is_round }
 import ./crab { Crab, has_grazed }
-import ./farm { Bite, Farm, is_meal }
+import ./farm { Bite, Farm, is_meal, loses_just }
 import ./mats { Mat }
 import ./pose { Pose, Reach }
 import ./sea { Sea }
@@ -67,6 +67,10 @@ pub fn Climb.eat(edit self, sparing: Sparing) -> List<Bite> {
   } else {
     identical(self, old self)
   }
+
+  // It takes just the portions that the chart marks.
+  claim if old @outcome is none { result == (old @player).crab.farm.next_meal(sparing) }
+  claim loses_just(old @player.crab.farm, @player.crab.farm, result)
 
   // Nothing changes but the player's crab.
   claim identical(self, Climb { ..old self, player: Climber { ..old @player, crab: @player.crab } })

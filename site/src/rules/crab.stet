@@ -51,6 +51,7 @@ spec fn has_eaten(before: Crab, after: Crab, sparing: Sparing) -> Bool {
 
 pub fn Crab.eat(edit self, sparing: Sparing) -> List<Bite> {
   claim has_eaten(old self, self, sparing)
+  claim result == (old @farm).next_meal(sparing)
 
   meal = @farm.eat(sparing)
   if meal.size > 0 and @pose.combing == 0.0 { @pose.combing = 1.0 }

@@ -57,7 +57,7 @@ spec fn may_eat(farm: Farm, strain: Strain, sparing: Sparing) -> Bool {
   sparing.of(strain) == :nothing or (sparing.of(strain) == :six and amount(farm, strain) > 6)
 }
 
-spec fn amount(farm: Farm, strain: Strain) -> Int {
+pub spec fn amount(farm: Farm, strain: Strain) -> Int {
   farm.patches.sum(patch => patch.portions.count(grown => grown == strain))
 }
 
@@ -100,7 +100,14 @@ spec fn is_bitten(before: Farm, after: Farm, sparing: Sparing, count: Int) -> Bo
 // It's an edible portion, and any other is in an emptier patch, or in one as full that comes later,
 // or is nearer the same root.
 spec fn is_next_bite(farm: Farm, bite: Bite, sparing: Sparing) -> Bool {
-  is_on(farm, bite) and may_eat(farm, bite.strain, sparing) and every i, patch in farm.patches {
+  is_best_of(farm, patch_count, bite, sparing)
+}
+
+spec fn is_best_of(farm: Farm, count: Int, bite: Bite, sparing: Sparing) -> Bool {
+  require 0 <= count <= farm.patches.size
+
+  is_on(farm, bite) and may_eat(farm, bite.strain, sparing) and every i in 0..count {
+    patch = farm.patches[i]
     (size, most) = (patch.portions.size, farm.patches[bite.patch].portions.size)
     every place, strain in patch.portions {
       if may_eat(farm, strain, sparing) {
@@ -124,6 +131,59 @@ spec fn is_taken(before: Farm, after: Farm, bite: Bite) -> Bool {
       patch.is_combed_at(before.patches[i], bite.place)
     } else {
       identical(patch, before.patches[i])
+    }
+  }
+}
+
+// Each portion of `meal` was there, and no two are the same one. Each patch is left with just the
+// others, in their order.
+pub spec fn loses_just(before: Farm, after: Farm, meal: [Bite]) -> Bool {
+  (every bite in meal { is_on(before, bite) })
+    and (every j, bite in meal { not is_marked(meal[..j], bite.patch, bite.place) })
+    and every i, patch in before.patches {
+      after.patches[i].portions == unmarked(patch.portions, meal, i)
+    }
+}
+
+spec fn is_marked(meal: [Bite], patch: Int, place: Int) -> Bool {
+  any bite in meal { bite.patch == patch and bite.place == place }
+}
+
+spec fn unmarked(portions: [Strain], meal: [Bite], patch: Int) -> [Strain] {
+  claim result.size <= portions.size
+
+  tip = portions.last() else return []
+  rest = unmarked(portions[..portions.size - 1], meal, patch)
+  if is_marked(meal, patch, portions.size - 1) { rest } else { rest + [tip] }
+}
+
+// Nothing below a patch's lowest mark has moved.
+proof fn unmarked_below(portions: [Strain], meal: [Bite], patch: Int) {
+  require every bite in meal { bite.patch != patch or bite.place >= portions.size }
+
+  claim unmarked(portions, meal, patch) == portions
+
+  if portions.size > 0 { unmarked_below(portions[..portions.size - 1], meal, patch) }
+}
+
+// So one more mark, below all the others on its patch, takes out what's now at its place.
+proof fn one_more_mark(portions: [Strain], meal: [Bite], next: Bite, patch: Int) {
+  require every bite in meal { bite.patch != next.patch or bite.place > next.place }
+  require next.place >= 0
+
+  spec (had, has) = (unmarked(portions, meal, patch), unmarked(portions, meal + [next], patch))
+  claim if patch == next.patch and next.place < portions.size {
+    next.place < had.size
+      and had[next.place] == portions[next.place]
+      and has == had[..next.place] + had[next.place + 1..]
+  } else {
+    has == had
+  }
+
+  if portions.size > 0 {
+    one_more_mark(portions[..portions.size - 1], meal, next, patch)
+    if patch == next.patch and next.place == portions.size - 1 {
+      unmarked_below(portions[..portions.size - 1], meal, patch)
     }
   }
 }
@@ -156,10 +216,36 @@ pub fn Farm.eat(edit self, sparing: Sparing) -> List<Bite> {
   claim @energy == old @energy + result.size
   claim @portions() == old @portions() - result.size
   claim is_meal(old self, self, sparing)
+  claim loses_just(old self, self, result)
 
   var meal = List<Bite>()
   while meal.size < mouthful and @energy < most_energy {
+    invariant @energy == old @energy + meal.size and meal.size <= 8
+    invariant is_bitten(old self, self, sparing, meal.size)
+    invariant keeps_what_is_spared(old self, self, sparing)
+    invariant if every strain: Strain { sparing.of(strain) == :nothing } {
+      takes_fullest_tips(old @patches, @patches)
+    }
+
+    invariant loses_just(old self, self, meal)
+
+    // Nothing edible is left above a bite, so the next from that patch is at its old place.
+    invariant every taken in meal {
+      every place, strain in @patches[taken.patch].portions {
+        place < taken.place or not may_eat(self, strain, sparing)
+      }
+    }
+
     bite = @next_bite(sparing) else break
+    prove every taken in meal { taken.patch != bite.patch or taken.place > bite.place }
+    proof one_more_mark((old @patches)[bite.patch].portions, meal, bite, bite.patch)
+    prove every i, patch in old @patches {
+      i == bite.patch
+        or unmarked(patch.portions, meal + [bite], i) == unmarked(patch.portions, meal, i)
+    } by {
+      one_more_mark(patch.portions, meal, bite, i)
+    }
+
     @patches[bite.patch].comb(bite.place)
     @energy += 1
     meal.push(bite)
@@ -177,6 +263,15 @@ pub fn Farm.next_bite(self, sparing: Sparing) -> Bite? {
 
   var best: Bite? = none, most = 0
   for i, patch in @patches {
+    invariant match best {
+      some(bite) => bite.patch < i
+        and is_best_of(self, i, bite, sparing)
+        and most == @patches[bite.patch].portions.size
+      none => most == 0 and every j in 0..i {
+        every strain in @patches[j].portions { not may_eat(self, strain, sparing) }
+      }
+    }
+
     if patch.portions.size <= most { continue }
     place = patch.portions.find_last_where(strain => @is_edible(strain, sparing)) else continue
     best = Bite { patch: i, place, strain: patch.portions[place] }

@@ -1,5 +1,5 @@
 // How the arms are judged at the summit.
-import ./farm { Farm }
+import ./farm { Farm, amount }
 import ./water { Strain }
 
 // A strain counts as a color once there's this much of it.
@@ -11,10 +11,6 @@ pub fn points_per_portion(strain: Strain) -> Int {
 }
 
 pub data Verdict { portion_points: Int, colors: Int }
-
-spec fn amount(farm: Farm, strain: Strain) -> Int {
-  farm.patches.sum(patch => patch.portions.count(grown => grown == strain))
-}
 
 pub fn Verdict.of(farm: Farm) -> Verdict {
   claim result.portion_points
