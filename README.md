@@ -25,7 +25,7 @@ The plume carries sulfur, then iron, then methane. Each feeds one color in mild 
 
 You can spare none, six or all of each color, during a climb or a pause. Each press goes to the next of these. The keys in the places of QWERTY's 1 to 6 are for Seafoam, Brimstone, Blush, Rust, Lagoon and Orchid, and with Ctrl, Alt or Command they're the browser's. The page opens with none spared, and your choices last from one climb to the next. Sparing changes neither growth, scorching nor scoring, and neighbors spare nothing.
 
-A portion is edible if its color is set to none, or is set to six and the arms have more than six of it. A meal is eight portions, unless the edible ones run out or the energy gets to 100. It takes them one at a time, each the outermost edible portion of the fullest patch that has one, and the rest close up. Spared portions count toward fullness. Ties go to the left arm, and then to the patch nearer the shoulder. The chart marks the portions that a meal would take now. A crab with no energy and only spared food hasn't lost, and is advised to spare less.
+A portion is edible if its color is set to none, or is set to six and the arms have more than six of it. A meal is eight portions, unless the edible ones run out or the energy gets to 100. It takes them one at a time, each the outermost edible portion of the fullest patch that has one, and the rest close up. Spared portions count toward fullness. Ties go to the left arm, and then to the patch nearer the shoulder. The chart puts a dot on each portion that a meal would take now, and a color's count gets a tick at six. A crab with no energy and only spared food hasn't lost, and is advised to spare less.
 
 An address that ends in `?chimney=7` opens on the same chimney for everyone, and one with no chimney picks one at random. New chimney and Retry put their chimney in the address, and add no step to Back. If the address names a chimney, it's the one on the screen.
 
@@ -41,8 +41,12 @@ An address that ends in `?chimney=7` opens on the same chimney for everyone, and
 - Only tested: how the ledges are laid out, turning a place in the colony into a point in the sea, and that the player is really at any ledge that it holds.
 
 **Eating removes exactly the portions it adds to the crab's energy.**
-- Proved, for the player and the neighbors: the number of portions on the arms falls by just what the energy gains. That's eight, unless the food runs out or the energy gets to 100. A meal takes only tips, from the fullest patches, and every other portion keeps its place and its color. No energy comes any other way. A neighbor eats when it has over 70 portions and room for more energy, and only then.
+- Proved, for the player and the neighbors: the number of portions on the arms falls by just what the energy gains. That's eight, unless the edible food runs out or the energy gets to 100. Each portion is the one that the rule above gives, ties included. The others keep their order and their colors, and each patch keeps its scorch and its growth toward the next portion. No energy comes any other way. A neighbor eats when it has over 70 portions and room for more energy, and only then, and it spares nothing.
 - Only tested: that one press of Eat is one meal, and none during a pause, and that the neighbors use up energy, which makes room for their meals.
+
+**A meal takes just what was marked, and nothing that's spared.**
+- Proved: no meal takes any of a color that's set to all, or the last six of one that's set to six. The player's arms lose just the portions in the list that's worked out for the chart, and the energy gains that many. With nothing spared, a meal takes only tips, from the fullest patches. A color's setting goes from none to six to all and back, and leaves the other colors alone.
+- Only tested: that the chart, the Eat button and the crumbs show that list, that each key or press moves the right color's setting once, that the page's meals use those settings, and that they last. So is that a whole climb with nothing spared scores what it did before there was sparing.
 
 **A climb ends when it should, and a lower score never replaces the best.**
 - Proved: a climb ends just when the crab is at the summit, at full heat, or out of both energy and food. After that its result and its hair never change. The score is as given above, and the new best is the greater of that and the old one.
@@ -50,7 +54,7 @@ An address that ends in `?chimney=7` opens on the same chimney for everyone, and
 
 The proofs are about one step or one meal, and say nothing of a call that panics. Indexes and overflows that the compiler can't rule out are checked at run time.
 
-Cutting frames into steps, the player's walking and falling, balance, body heat, the cost of each effort, what a crab with no energy can do, the advice, the controls, the pause, the address and what the page shows are only tested. Two page tests play to the summit with the keys, and one of them looks inside the saved portrait. Others compare the canvas's pixels with the water, the mats and the player's hair, and look for the crab under the advice in each frame of a short climb, in six phone windows. The keys are tested on eight keyboard layouts, and the panels in phone windows down to 320 by 450 and 568 by 250. A test hears which tones are asked for, but none listens to the browser's own sound, or looks at the sparks or the neighbors' hair on the canvas. The keys that Windows and a Mac fail to report are tested only with made-up events.
+Cutting frames into steps, the player's walking and falling, balance, body heat, the cost of each effort, what a crab with no energy can do, the advice, the controls, the pause, the address and what the page shows are only tested. Three page tests play to the summit with the keys, and one of them looks inside the saved portrait. Others compare the canvas's pixels with the water, the mats, the crumbs and the player's hair, and look for the crab under the advice in each frame of a short climb, in six phone windows. The keys are tested on eight keyboard layouts, and the panels in phone windows down to 320 by 450 and 568 by 250. A test hears which tones are asked for, but none listens to the browser's own sound, or looks at the other sparks or the neighbors' hair on the canvas. What a screen reader gets is read back, but no real one was tried. The keys that Windows and a Mac fail to report are tested only with made-up events.
 
 ## What the brief left open
 
@@ -60,6 +64,7 @@ Cutting frames into steps, the player's walking and falling, balance, body heat,
 - A ledge is free until a crab stands on it, so several may race for one. A good ledge is one that has lately been at the plume's edge, and it shows a pale mat.
 - Neighbors judge a ledge by its mat alone, and don't fear the smoke.
 - Space and Wave aim by themselves, and a billow can catch the claws. Their player sidesteps, or aims with a pointer.
+- A color in the Arms panel counts as soon as it's pressed, as Eat does, and the rest of that panel still lets presses through to the sea. A row in the pause's list counts when it's let go, so that scrolling the list spares nothing.
 - Starting again never asks first, since a climb is short.
 - The advice never covers the player's crab, even as it falls or reaches down. The camera holds the crab above it, and in a very short window draws the crab smaller and in the middle. There the gauges or the round buttons can still hide part of an arm.
 - Crabs pass in front of each other. The neighbors never tip, overheat or starve.
@@ -69,4 +74,4 @@ Cutting frames into steps, the player's walking and falling, balance, body heat,
 
 site/src/rules/ has the rules and their claims, with no vars or views. site/src/draw/ paints the canvas. In site/src/, game.stet and controls.stet hold the state, keyboard.stet says what each key does, app.stet hears the keys at the window, and the rest are the views, the sound and the portrait. proofs/found/ has the proofs that took a long search, which `stet prove` saves by itself.
 
-The page uses Stet's look, icons, dialog, tooltips, toasts and shortcuts. The keys that are held don't go through shortcuts, which hears only presses. The score is a short list in a fixed order, with nothing to sort, search or select, so it leaves out extra/data_table.
+The page uses Stet's look, icons, dialog, tooltips, toasts and shortcuts. The keys that are held don't go through shortcuts, which hears only presses, and nor do 1 to 6, which go by their places alone. The score and the pause's colors are short lists in a fixed order, with nothing to sort, search or select, so they leave out extra/data_table.
