@@ -78,6 +78,8 @@ fn animate(canvas: HTMLCanvasElement) {
   }
 }
 
+// The canvas, the pad and the colors prevent the default of a touch's end. Otherwise a finger
+// that's lifted in a pause would click whatever had opened under it.
 view Page() {
   <main class="dark" on.mount={listen()}>
     <canvas
@@ -87,6 +89,7 @@ view Page() {
       on.pointerdown={controls.press(event, controls.in_water(event))}
       on.pointermove={controls.drag(event, controls.in_water(event))}
       on.contextmenu={event.prevent_default()}
+      on.touchend={event.prevent_default()}
     ></canvas>
     if game.phase == :title {
       <cards.Title/>
