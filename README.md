@@ -27,6 +27,10 @@ You can spare none, six or all of each color, during a climb or a pause. Each pr
 
 A portion is edible if its color is set to none, or is set to six and the arms have more than six of it. A meal is eight portions, unless the edible ones run out or the energy gets to 100. It takes them one at a time, each the outermost edible portion of the fullest patch that has one, and the rest close up. Spared portions count toward fullness. Ties go to the left arm, and then to the patch nearer the shoulder. The chart puts a dot on each portion that a meal would take now, and a color's count gets a tick at six. A crab with no energy and only spared food hasn't lost, and is advised to spare less.
 
+When its energy gets to 0 and it has edible food, the crab has a meal by itself. It eats right then, however slow the frames are, so it goes on climbing, waving and gripping. That meal takes the same portions as Eat would, and looks and sounds the same. The crab never eats by itself while it has energy, during a pause, or once the climb has ended, even if its energy runs out just as it gets to the summit or overheats. No advice asks you to eat while there's edible food.
+
+The crab's own meals leave what's spared too. So with only spared food it stays too weak, and eats as soon as a portion grows that it may eat, or you spare less. The way from all to six leads through none, so at 0 energy make that change in a pause.
+
 An address that ends in `?chimney=7` opens on the same chimney for everyone, and one with no chimney picks one at random. New chimney and Retry put their chimney in the address, and add no step to Back. If the address names a chimney, it's the one on the screen.
 
 ## The rules that it keeps
@@ -58,7 +62,7 @@ Cutting frames into steps, the player's walking and falling, balance, body heat,
 
 ## What the brief left open
 
-- A climb is lost when the body's heat gets to 100%, or when there's no energy and no food, spared or not. With no energy but some food, a crab can't climb, wave or grip until it eats.
+- A climb is lost when the body's heat gets to 100%, or when there's no energy and no food, spared or not. With no energy and only spared food, a crab can't climb, wave or grip until it eats.
 - A crab can cross bare rock, which is tiring and makes it tip sooner. One that tips falls to a free ledge, or catches the rock about a meter down.
 - A patch holds six portions. A scorched one grows nothing until it has healed, which takes up to 15 seconds.
 - A ledge is free until a crab stands on it, so several may race for one. A good ledge is one that has lately been at the plume's edge, and it shows a pale mat.
