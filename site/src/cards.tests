@@ -1,7 +1,7 @@
 import test_tabs { BrowserTab, becomes_true, css, open_blank_tab, open_tab, wait }
 import ./pictures { Picture, read_png }
 import ./playing { energy, hold, meters, portions, start_climbing, start_on_first_ledge }
-import ./rules/climb { Climb, careful_intent }
+import ./rules/climb { Climb, careful_intent, play }
 import ./rules/climber { Intent }
 import ./rules/sparing { Sparing, spare }
 import ./rules/water { Strain }
@@ -24,7 +24,7 @@ fn keys_for(intent: Intent) -> List<Text> {
 // time, and returns the rules' climb. `sparing` is what the page has been told to spare.
 fn climb_to_summit(tab: BrowserTab, sparing: Sparing = Sparing()) -> Climb {
   var climb = Climb(1), held = List<Text>()
-  for _ in 0..20 { climb.advance(Intent {}, 25) }
+  play(edit climb, Intent {}, 500ms)
   tab.resize(320, 320)  // A small canvas is quicker to draw.
   while climb.outcome is none {
     if climb.player.crab.farm.energy < 5 {
@@ -35,7 +35,7 @@ fn climb_to_summit(tab: BrowserTab, sparing: Sparing = Sparing()) -> Climb {
     }
 
     intent = careful_intent(climb)
-    for _ in 0..10 { climb.advance(intent, 25) }
+    play(edit climb, intent, 250ms, sparing: sparing)
     keys = keys_for(intent)
     for key in held.filter(key => not keys.has(key)) { tab.key_up(key) }
     for key in keys.filter(key => not held.has(key)) { tab.key_down(key) }

@@ -101,13 +101,21 @@ fn announce(changes: [News]) {
 // `screen` is the canvas's size, and `advice_top` is how far down it the advice begins, if it
 // shows.
 pub fn advance(milliseconds: Int, screen: Vector, advice_top: F64?) {
-  before = @climb.player
+  var before = @climb.player
   intent = controls.intent(@camera, before.crab.pose.body())
   for done in 0..milliseconds by longest_step {
     step = min(milliseconds - done, longest_step)
     match @phase {
       :title => @climb.warm_up(step)
-      :climbing => @climb.advance(intent, step)
+      :climbing => {
+        meal = @climb.advance(intent, @sparing, step)
+        if meal.is_empty() { continue }
+
+        // A meal is announced alone, so that other news can't crowd out its tones.
+        announce(news.between(before, @climb.player, meal: meal))
+        announce(news.of_meal(meal, @climb.player.crab.pose))
+        before = @climb.player
+      }
       :paused => {}
     }
   }

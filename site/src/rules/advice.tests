@@ -1,4 +1,4 @@
-import ./climb { careful_intent, play, put_player, scorch_player }
+import ./climb { grow_food, play, put_player, scorch_player }
 import ./climber { Intent }
 import ./sparing { spare }
 import ./vector { Vector }
@@ -13,7 +13,8 @@ fn heard(
 ) -> List<Advice> {
   var all = List<Advice>()
   for _ in 0..time.ms() / 25 {
-    climb.advance(intent, 25)
+    _ = climb.advance(intent, sparing, 25)
+    if climb.outcome is not none { break }  // The page gives no advice after that.
     advice = advice_for(climb, sparing)
     if not all.has(advice) { all.push(advice) }
   }
@@ -40,25 +41,25 @@ test "the advice warns of cold, of hunger and of heat" {
 
 test "a crab with food is told to eat as its energy runs down" {
   var climb = Climb(1)
-  while climb.player.crab.farm.portions() == 0 { climb.advance(careful_intent(climb), 25) }
+  grow_food(edit climb, 1)
   put_player(edit climb, Vector(400.0, 0.0))
   play(edit climb, Intent {}, 2s)
-  expect heard(edit climb, Intent { is_gripping: true }, 45s) == [:out_of_reach, :hungry, :spent]
+  expect heard(edit climb, Intent { is_gripping: true }, 45s) == [:out_of_reach, :hungry, :starving]
 }
 
 test "a crab is told to spare less in place of eating, but only if it has food and it's all spared" {
   var climb = Climb(1)
-  while climb.player.crab.farm.portions() == 0 { climb.advance(careful_intent(climb), 25) }
+  grow_food(edit climb, 1)
   put_player(edit climb, Vector(400.0, 0.0))
   play(edit climb, Intent {}, 2s)
   grown = Strain.all.filter(strain => climb.player.crab.farm.portions_of(strain) > 0)
   (sparing, wanted): (Sparing, List<Advice>) = each(
     (spare(all: grown), [:out_of_reach, :hungry_sparing, :spent_sparing]),
     (spare(six: grown), [:out_of_reach, :hungry_sparing, :spent_sparing]),
-    (spare(all: [:rust, :orchid]), [:out_of_reach, :hungry, :spent]),
+    (spare(all: [:rust, :orchid]), [:out_of_reach, :hungry, :starving]),
   )
   expect heard(edit climb, Intent { is_gripping: true }, 45s, sparing: sparing) == wanted
-  expect climb.outcome is none
+  expect (climb.outcome is none) == wanted.has(:spent_sparing)
 }
 
 test "a crab with bare arms is told to grow food, whatever is spared" {

@@ -78,7 +78,16 @@ pub fn Climb.eat(edit self, sparing: Sparing) -> List<Bite> {
   if @outcome is none { @player.crab.eat(sparing) } else { [] }
 }
 
-pub fn Climb.advance(edit self, intent: Intent, step: Step) {
+// Takes one step, and returns the meal that the crab then had by itself, which is mostly empty.
+pub fn Climb.advance(edit self, intent: Intent, sparing: Sparing, step: Step) -> List<Bite> {
+  @advance_unfed(intent, step)
+
+  // The outcome is settled by now, and `eat` takes nothing from a climb that has just ended.
+  if @player.crab.farm.energy == 0 { @eat(sparing) } else { [] }
+}
+
+// All of a step that comes before the player's meal.
+fn Climb.advance_unfed(edit self, intent: Intent, step: Step) {
   // Whatever the player does, no energy comes without eating.
   claim @player.crab.farm.energy <= old @player.crab.farm.energy
 

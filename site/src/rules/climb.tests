@@ -1,10 +1,13 @@
+import ./farm { farm_of }
 import ./hair { Patch }
+import ./sparing { spare }
 import ./verdict { Verdict }
+import ./water { Strain }
 
 const up = Intent { heading: Vector(0.0, 1.0) }
 
-pub fn play(edit climb: Climb, intent: Intent, time: Duration) {
-  for _ in 0..time.ms() / 25 { climb.advance(intent, 25) }
+pub fn play(edit climb: Climb, intent: Intent, time: Duration, sparing: Sparing = Sparing()) {
+  for _ in 0..time.ms() / 25 { _ = climb.advance(intent, sparing, 25) }
 }
 
 pub fn put_player(edit climb: Climb, feet: Vector) { climb.player.crab.pose.feet = feet }
@@ -38,11 +41,17 @@ pub fn careful_intent(climb: Climb) -> Intent {
   }
 }
 
+pub fn grow_food(edit climb: Climb, portions: Int) {
+  while climb.player.crab.farm.portions() < portions {
+    play(edit climb, careful_intent(climb), 25ms)
+  }
+}
+
 fn careful_climb(seed: Int) -> Climb {
   var climb = Climb(seed)
   while climb.outcome is none and climb.sea.seconds < 300.0 {
     if climb.player.crab.farm.energy < 5 { _ = climb.eat(Sparing()) }
-    climb.advance(careful_intent(climb), 25)
+    play(edit climb, careful_intent(climb), 25ms)
     expect_sound_player(climb)
   }
 
@@ -72,12 +81,12 @@ test "a player who stays in the smoke overheats" {
   expect climb.outcome == :overheated
 }
 
-test "a crab with no energy can't climb until it eats" {
+test "a crab with no energy and only spared food can't climb until it eats" {
   var climb = Climb(1)
-  while climb.player.crab.farm.portions() < 8 { climb.advance(careful_intent(climb), 25) }
+  grow_food(edit climb, 8)
   for _ in 0..first_energy { climb.player.crab.farm.tire() }
   height = climb.meters()
-  play(edit climb, up, 500ms)
+  play(edit climb, up, 500ms, sparing: spare(all: Strain.all))
   expect climb.meters() == height and climb.outcome is none
   expect climb.eat(Sparing()).size == 8
   play(edit climb, up, 500ms)
@@ -86,12 +95,61 @@ test "a crab with no energy can't climb until it eats" {
 
 test "a crab with no energy can't wave or grip, but can still get out of the way" {
   var climb = Climb(1)
-  while climb.player.crab.farm.portions() < 8 { climb.advance(careful_intent(climb), 25) }
+  grow_food(edit climb, 8)
   for _ in 0..first_energy { climb.player.crab.farm.tire() }
   start = climb.player.crab.pose.feet
-  play(edit climb, Intent { heading: Vector(1.0, -1.0), is_waving: true, is_gripping: true }, 1s)
+  everything = Intent { heading: Vector(1.0, -1.0), is_waving: true, is_gripping: true }
+  play(edit climb, everything, 1s, sparing: spare(all: Strain.all))
   expect (climb.player.crab.pose.feet - start - Vector(135.0, -78.0)).length() < 0.001
   expect not climb.player.crab.pose.reach.is_waving and climb.outcome is none
+}
+
+// The crab is in cold water, with these patches, and its next step uses up its last energy.
+fn about_to_run_out(height: F64, patches: [List<Strain>]) -> Climb {
+  var climb = Climb(1)
+  put_player(edit climb, chimney.on_rock(Vector(400.0, height)))
+  climb.player.crab.farm = farm_of(1, patches)
+  climb.player.crab.weariness = 0.9999
+  climb
+}
+
+const ten_seafoam = List.filled(5, List.filled(2, Strain.seafoam))
+
+test "a crab eats in the very step that uses up its energy, and climbs on without a break" {
+  var climb = about_to_run_out(500.0, ten_seafoam)
+  step: Step = each(1, 16, 25)
+  expect climb.advance(up, Sparing(), step).map(bite => bite.patch) == [0, 1, 2, 3, 4, 0, 1, 2]
+  expect (climb.player.crab.farm.energy, climb.player.crab.farm.portions()) == (8, 2)
+  expect climb.player.crab.pose.combing == 1.0
+  expect climb.advance(up, Sparing(), step).is_empty()
+  expect climb.player.crab.pose.feet.y.is_near(500.0 + 2.0 * 0.078 * F64(step), 0.001)
+}
+
+test "a crab whose energy runs out just as it gets to the summit doesn't eat, and scores 40" {
+  var climb = about_to_run_out(2999.0, ten_seafoam)
+  expect climb.player.crab.waters(climb.sea).all(water => water.degrees < 8)
+  expect climb.advance(up, Sparing(), 25).is_empty() and climb.outcome == :summit
+  play(edit climb, up, 1s)
+  farm = climb.player.crab.farm
+  expect (farm.energy, farm.portions(), Verdict.of(farm).points()) == (0, 10, 40)
+}
+
+test "a crab whose energy runs out just as it overheats doesn't eat" {
+  var climb = about_to_run_out(150.0, ten_seafoam)
+  put_player(edit climb, Vector(0.0, 150.0))
+  climb.player.heat = 0.9999
+  expect climb.advance(Intent {}, Sparing(), 25).is_empty() and climb.outcome == :overheated
+  play(edit climb, Intent {}, 1s)
+  expect climb.player.crab.farm.energy == 0 and climb.player.crab.farm.portions() > 0
+}
+
+test "the crab's own meal leaves what's spared, and it eats again once less is spared" {
+  (sparing, eaten) = each((spare(six: [:seafoam]), 4), (spare(all: [:seafoam]), 0))
+  var climb = about_to_run_out(500.0, ten_seafoam)
+  expect climb.advance(up, sparing, 25).size == eaten
+  play(edit climb, up, 3s, sparing: sparing)
+  expect (climb.player.crab.farm.energy, climb.player.crab.farm.portions()) == (0, 10 - eaten)
+  expect climb.outcome is none and climb.advance(up, Sparing(), 25).size == min(8, 10 - eaten)
 }
 
 test "the neighbors keep to better ledges than most as the plume shifts, and grow food there" {
@@ -210,7 +268,7 @@ test "whatever the player does, it stays on the rock, and holds only a ledge tha
   for move in moves {
     if move.eats { _ = climb.eat(Sparing()) }
     for _ in 0..move.frames {
-      climb.advance(move.intent(), move.step)
+      _ = climb.advance(move.intent(), Sparing(), move.step)
       expect_sound_player(climb)
     }
   }

@@ -56,7 +56,7 @@ test "a meal takes the newest colors, and leaves the older bands and the buds as
 }
 
 // The patches that aren't given are empty.
-fn farm_of(energy: Energy, patches: [List<Strain>]) -> Farm {
+pub fn farm_of(energy: Energy, patches: [List<Strain>]) -> Farm {
   Farm { patches: List.filled_by(patch_count, i => patch_of(patches.get(i) else [])), energy }
 }
 

@@ -7,11 +7,13 @@ import ./water { Strain }
 
 pub type News = grew(Strain, Vector) | eaten(Strain, Vector) | burned(Vector) | slipped
 
-// No meal may have come between the two, or its portions would count as burned.
-pub fn between(before: Climber, after: Climber) -> List<News> {
+// `meal` is what `after` has only just eaten. No other meal may have come between the two, or its
+// portions would count as burned.
+pub fn between(before: Climber, after: Climber, meal: [Bite] = []) -> List<News> {
   var news = List<News>()
   for i, patch in after.crab.farm.patches {
-    (had, has) = (before.crab.farm.patches[i].portions, patch.portions)
+    had = before.crab.farm.patches[i].portions
+    has = uneaten(patch.portions, meal.filter(bite => bite.patch == i))
     kept = min(had.size, has.size)
     spot = after.crab.pose.patch_spot(i)
     for strain in has[kept..] { news.push(:grew(strain, spot)) }
@@ -20,6 +22,13 @@ pub fn between(before: Climber, after: Climber) -> List<News> {
 
   if after.is_falling() and not before.is_falling() { news.push(:slipped) }
   news
+}
+
+// A patch's portions as they were before these bites of it.
+fn uneaten(portions: [Strain], bites: [Bite]) -> List<Strain> {
+  var whole = portions.list()
+  for bite in bites.sorted_by(bite => bite.place) { whole.insert(bite.place, bite.strain) }
+  whole
 }
 
 // These go along the arms, as other news does.
