@@ -6,11 +6,9 @@ import ./sparing { Sparing }
 pub table Advice | is_urgent: Bool | words: Str {
   falling        | true            | "Whoops! The waving tipped you off."
   overheating    | true            | "Your body is overheating. Get away from the plume!"
-  spent          | true            | "Too weak to climb, wave or grip. Eat!"
   spent_sparing  | true            | "Too weak to climb, wave or grip. Spare less, and eat!"
   tipping        | true            | "You're tipping! Grip, or stop waving."
   scorching      | true            | "Your hair is scorching. Keep it out of the black smoke."
-  hungry         | true            | "You're running low. Eat from your arms."
   hungry_sparing | true            | "You're running low, and all your food is spared. Spare less!"
   starving       | true            | "You're running low, with nothing to eat. Grow some food!"
   clinging       | false           | "Clinging to bare rock is tiring. Stop on a free ledge."
@@ -30,15 +28,12 @@ pub fn advice_for(climb: Climb, sparing: Sparing) -> Advice {
   }
 
   is_all_spared = farm.portions() > 0 and farm.next_bite(sparing) is none
-  if farm.energy == 0 {
-    return if is_all_spared { :spent_sparing } else { :spent }
-  }
-
+  if farm.energy == 0 and is_all_spared { return :spent_sparing }
   if player.lean.abs() > 0.6 { return :tipping }
   if waters.any(water => water.is_scalding()) { return :scorching }
   if farm.energy <= 20 {
     if is_all_spared { return :hungry_sparing }
-    return if farm.portions() > 0 { :hungry } else { :starving }
+    if farm.portions() == 0 { return :starving }
   }
 
   if not player.has_footing(climb.colony) { return :clinging }

@@ -1,4 +1,4 @@
-import ./climb { grow_food, play, put_player, scorch_player }
+import ./climb { careful_intent, grow_food, play, put_player, scorch_player, tire_player }
 import ./climber { Intent }
 import ./sparing { spare }
 import ./vector { Vector }
@@ -39,15 +39,36 @@ test "the advice warns of cold, of hunger and of heat" {
   expect heard(edit climb, Intent { is_waving: true }, 3s).ends_with([:scorching, :overheating])
 }
 
-test "a crab with food is told to eat as its energy runs down" {
+test "a crab with food is warned of hunger only once it has eaten it all" {
   var climb = Climb(1)
   grow_food(edit climb, 1)
   put_player(edit climb, Vector(400.0, 0.0))
   play(edit climb, Intent {}, 2s)
-  expect heard(edit climb, Intent { is_gripping: true }, 45s) == [:out_of_reach, :hungry, :starving]
+  expect heard(edit climb, Intent { is_gripping: true }, 35s) == [:out_of_reach]
+  expect climb.player.crab.farm.energy < 5 and climb.player.crab.farm.portions() > 0
+  expect heard(edit climb, Intent { is_gripping: true }, 10s) == [:out_of_reach, :starving]
+  expect climb.player.crab.farm.portions() == 0
 }
 
-test "a crab is told to spare less in place of eating, but only if it has food and it's all spared" {
+// Sparing less during a pause can leave a crab with edible food and no energy.
+test "with edible food, low energy or none makes no difference to the advice" {
+  var climb = Climb(1), seen = Set<Advice>()
+  grow_food(edit climb, 1)
+  for _ in 0..100 {
+    play(edit climb, careful_intent(climb), 250ms)
+    var tired = copy climb
+    while tired.player.crab.farm.energy > 0 {
+      tire_player(edit tired)
+      expect advice_for(tired, Sparing()) == advice_for(climb, Sparing())
+    }
+
+    seen.add(advice_for(climb, Sparing()))
+  }
+
+  expect seen.has(:growing) and seen.has(:clinging)
+}
+
+test "a crab is told to spare less, but only if it has food and it's all spared" {
   var climb = Climb(1)
   grow_food(edit climb, 1)
   put_player(edit climb, Vector(400.0, 0.0))
@@ -56,7 +77,7 @@ test "a crab is told to spare less in place of eating, but only if it has food a
   (sparing, wanted): (Sparing, List<Advice>) = each(
     (spare(all: grown), [:out_of_reach, :hungry_sparing, :spent_sparing]),
     (spare(six: grown), [:out_of_reach, :hungry_sparing, :spent_sparing]),
-    (spare(all: [:rust, :orchid]), [:out_of_reach, :hungry, :starving]),
+    (spare(all: [:rust, :orchid]), [:out_of_reach, :starving]),
   )
   expect heard(edit climb, Intent { is_gripping: true }, 45s, sparing: sparing) == wanted
   expect (climb.outcome is none) == wanted.has(:spent_sparing)

@@ -12,6 +12,8 @@ pub fn play(edit climb: Climb, intent: Intent, time: Duration, sparing: Sparing 
 
 pub fn put_player(edit climb: Climb, feet: Vector) { climb.player.crab.pose.feet = feet }
 
+pub fn tire_player(edit climb: Climb) { climb.player.crab.farm.tire() }
+
 pub fn scorch_player(edit climb: Climb) {
   smoke = List.filled(farm.patch_count, water.Water { degrees: 80, mineral: :sulfur, richness: 12 })
   for _ in 0..100 { climb.player.crab.farm.soak(smoke, 25) }
