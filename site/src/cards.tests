@@ -22,12 +22,16 @@ fn keys_for(intent: Intent) -> List<Text> {
 
 // Plays the careful player's moves on the page and on the bare rules side by side, a frame at a
 // time, and returns the rules' climb. `sparing` is what the page has been told to spare.
-fn climb_to_summit(tab: BrowserTab, sparing: Sparing = Sparing()) -> Climb {
+fn climb_to_summit(
+  tab: BrowserTab,
+  sparing: Sparing = Sparing(),
+  presses_eat: Bool = true,
+) -> Climb {
   var climb = Climb(1), held = List<Text>()
   play(edit climb, Intent {}, 500ms)
   tab.resize(320, 320)  // A small canvas is quicker to draw.
   while climb.outcome is none {
-    if climb.player.crab.farm.energy < 5 {
+    if presses_eat and climb.player.crab.farm.energy < 5 {
       _ = climb.eat(sparing)
       tab.press("e")
       expect energy(tab) == F64(climb.player.crab.farm.energy)
@@ -147,6 +151,23 @@ test "the same careful climb scores 213 if it spares six of each mild color and 
     "Colors with 6 or more 4 × 20 80",
   ]
   expect tab.texts(css(".total")) == ["213 points"]
+}
+
+test "the same careful climb scores 194 if the crab is left to eat by itself" {
+  set_time_limit(8m)
+  tab = start_climbing()
+  _ = climb_to_summit(tab, presses_eat: false)
+  wait(500ms)
+  expect tab.texts(css(".tally li")) == [
+    "Seafoam mild sulfur 32 × 2 64",
+    "Brimstone hot sulfur 5 × 3 15",
+    "Blush mild iron 14 × 2 28",
+    "Rust hot iron 0 × 3 0",
+    "Lagoon mild methane 12 × 2 24",
+    "Orchid hot methane 1 × 3 3",
+    "Colors with 6 or more 3 × 20 60",
+  ]
+  expect tab.texts(css(".total")) == ["194 points"]
 }
 
 test "a climb that's lost sets no best, whatever grew on the way" {
