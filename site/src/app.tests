@@ -5,7 +5,8 @@ import ./playing { hold, start_climbing, start_on_first_ledge }
 import ./rules/chimney { Ledge }
 import ./rules/climb { Climb, play }
 import ./rules/climber { Intent }
-import ./rules/sparing { spare }
+import ./rules/farm { Bite }
+import ./rules/sparing { Sparing, spare }
 
 with test_tabs
 
@@ -103,6 +104,31 @@ test "the crumbs have the color that was eaten, and not that of the spared tips 
     crumb = start.mixed(climb.player.crab.pose.body(), 25.0 / 49.0)
     TestColor { r, g, b, .. } = color_at(tab, climb, crumb)
     expect r < 110 and g > 200 and b > 160
+  }
+}
+
+test "the crab's own meal has crumbs in the colors that it ate" {
+  set_time_limit(6m)
+  (tab, danced) = dance()
+  var ahead = copy danced, climb = copy danced, meal = List<Bite>()
+  dancing = Intent { is_waving: true, is_gripping: true }
+  while meal.is_empty() { meal = ahead.advance(dancing, Sparing(), 25) }
+  expect meal.count(bite => bite.strain == :seafoam) == 6 and meal.size == 8
+
+  // That's in the last frame of these. Half a second on, the crumbs are clear of the arms' sparks.
+  hold(tab, ["shift", "space"], 26s)
+  play(edit climb, dancing, 26s)
+  wait(500ms)
+  play(edit climb, Intent {}, 500ms)
+  age = (climb.sea.seconds - ahead.sea.seconds) / 0.7
+  for bite in meal {
+    // Of a patch's crumbs, the outermost is on top.
+    if meal.any(other => other.patch == bite.patch and other.place > bite.place) { continue }
+    start = ahead.player.crab.pose.patch_spot(bite.patch)
+    crumb = start.mixed(climb.player.crab.pose.body(), age * age)
+    TestColor { r, g, b, .. } = color_at(tab, climb, crumb)
+    expect g > 200
+      and if bite.strain == :seafoam { r < 110 and b > 160 } else { r > 230 and b < 90 }
   }
 }
 
