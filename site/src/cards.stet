@@ -39,7 +39,8 @@ view Instructions() {
       ", or rest, before waving tips you off."
     </li>
     <li>
-      <b>"Eat"</b> <span class="for-keys">" with E"</span> " for energy, but save some to show."
+      <b>"Eat"</b> <span class="for-keys">" with E"</span>
+      " for energy, but save some to show. Your crab also eats by itself when its energy runs out."
     </li>
     <li>
       <b>"Spare"</b>

@@ -93,6 +93,15 @@ test "the button that starts a climb isn't cut off on a phone" {
   expect button.y + button.height < card.y + card.height <= F64(height)
 }
 
+test "the title's instructions and the pause's say that the crab also eats by itself" {
+  line = "Eat with E for energy, but save some to show. Your crab also eats by itself when its energy runs out."
+  tab = open_tab("/")
+  expect tab.texts(css(".instructions li")).has(line)
+  tab.click("Start climbing")
+  tab.press("p")
+  expect tab.texts(css("dialog .instructions li")).has(line)
+}
+
 test "the summit scores the arms that grew on the way, keeps a new best, and saves their portrait" {
   set_time_limit(8m)
   tab = start_climbing()
