@@ -3,8 +3,8 @@ import random
 import ./chimney
 import ./climber { Climber, Intent }
 import ./colony { Colony, Neighbor, is_round }
-import ./crab { Crab, has_grazed }
-import ./farm { Bite, Farm, is_meal, loses_just }
+import ./crab { Crab, has_eaten, has_grazed, is_soaked }
+import ./farm { Bite, Farm, is_meal, is_picked_clean, loses_just }
 import ./mats { Mat }
 import ./pose { Pose, Reach }
 import ./sea { Sea }
@@ -78,31 +78,41 @@ pub fn Climb.eat(edit self, sparing: Sparing) -> List<Bite> {
   if @outcome is none { @player.crab.eat(sparing) } else { [] }
 }
 
-// Takes one step, and returns the meal that the crab then had by itself, which is mostly empty.
+// Takes one step, and returns the portions that the crab then ate by itself, if any.
 pub fn Climb.advance(edit self, intent: Intent, sparing: Sparing, step: Step) -> List<Bite> {
-  @advance_unfed(intent, step)
-
-  // The outcome is settled by now, and `eat` takes nothing from a climb that has just ended.
-  if @player.crab.farm.energy == 0 { @eat(sparing) } else { [] }
-}
-
-// All of a step that comes before the player's meal.
-fn Climb.advance_unfed(edit self, intent: Intent, step: Step) {
   // Whatever the player does, no energy comes without eating.
-  claim @player.crab.farm.energy <= old @player.crab.farm.energy
+  claim @player.crab.farm.energy <= old @player.crab.farm.energy + result.size
 
-  // Each patch changes only by the water at its own spot. Once the climb is over, none changes.
-  claim every i, patch in (old @player).crab.farm.patches {
-    water = @sea.water_at(@player.crab.pose.patch_spot(i))
-    @player.crab.farm.patches[i]
-      == if old @outcome is none { patch.soaked(water, step) } else { patch }
+  // Each patch changes only by the water at its own spot. Then the crab eats just if it has no
+  // energy and the climb goes on.
+  claim if old @outcome is none {
+    any unfed: Crab {
+      is_soaked(old @player.crab, unfed, @sea, step)
+        and if unfed.farm.energy == 0 and @outcome is none {
+          has_eaten_just(unfed, @player.crab, sparing, result)
+        } else {
+          identical(@player.crab, unfed) and result.is_empty()
+        }
+    }
+  }
+
+  // A crab is never left too weak while it has food that it may eat.
+  claim if @outcome is none and @player.crab.farm.energy == 0 {
+    is_picked_clean(@player.crab.farm, sparing)
+  }
+
+  // Nor does it lose any to a meal that it doesn't need.
+  claim if not result.is_empty() {
+    @outcome is none
+      and old @player.crab.farm.energy <= 1
+      and @player.crab.farm.energy == result.size
   }
 
   claim is_a_step_later(old @sea, @sea, step)
   claim colony_follows_water(old self, self, step)
   claim neighbors_graze(old self, self, step)
 
-  // A climb ends as soon as it should and no sooner, and then its result stands.
+  // A climb ends as soon as it should and no sooner, and then its result and its hair stand.
   claim if old @outcome is none {
     is_outcome_of(@player, @outcome)
   } else {
@@ -112,6 +122,28 @@ fn Climb.advance_unfed(edit self, intent: Intent, step: Step) {
   @advance_scenery(step)
   @advance_player(intent, step)
   @feed_neighbors(step)
+  spec unfed = @player.crab
+  prove if old @outcome is none { is_soaked(old @player.crab, unfed, @sea, step) }
+  prove if old @outcome is none { is_outcome_of(@player, @outcome) }
+  prove unfed.farm.energy >= old @player.crab.farm.energy - 1
+
+  // The outcome is settled by now, and `eat` takes nothing from a climb that has just ended.
+  meal: List<Bite> = if @player.crab.farm.energy == 0 { @eat(sparing) } else { [] }
+  prove if unfed.farm.energy == 0 and @outcome is none {
+    has_eaten_just(unfed, @player.crab, sparing, meal)
+  } else {
+    identical(@player.crab, unfed) and meal.is_empty()
+  }
+
+  meal
+}
+
+// The crab has had the meal that the chart would mark, and `meal` lists it.
+spec fn has_eaten_just(before: Crab, after: Crab, sparing: Sparing, meal: [Bite]) -> Bool {
+  has_eaten(before, after, sparing)
+    and meal == before.farm.next_meal(sparing)
+    and loses_just(before.farm, after.farm, meal)
+    and after.farm.energy == before.farm.energy + meal.size
 }
 
 fn Climb.advance_player(edit self, intent: Intent, step: Step) {

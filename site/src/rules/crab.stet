@@ -42,7 +42,7 @@ pub fn Crab.toil(edit self, portions: F64) {
 }
 
 // The crab has had one meal. It may have begun to comb its arms, but hasn't otherwise moved.
-spec fn has_eaten(before: Crab, after: Crab, sparing: Sparing) -> Bool {
+pub spec fn has_eaten(before: Crab, after: Crab, sparing: Sparing) -> Bool {
   is_meal(before.farm, after.farm, sparing)
     and (identical(after.pose, before.pose)
       or (before.pose.combing == 0.0
@@ -81,7 +81,7 @@ pub spec fn has_grazed(before: Crab, after: Crab, sea: Sea, step: Step) -> Bool 
   }
 }
 
-spec fn is_soaked(before: Crab, after: Crab, sea: Sea, step: Step) -> Bool {
+pub spec fn is_soaked(before: Crab, after: Crab, sea: Sea, step: Step) -> Bool {
   every i, patch in before.farm.patches {
     after.farm.patches[i] == patch.soaked(sea.water_at(after.pose.patch_spot(i)), step)
   }

@@ -81,7 +81,7 @@ pub spec fn is_meal(before: Farm, after: Farm, sparing: Sparing) -> Bool {
     }
 }
 
-spec fn is_picked_clean(farm: Farm, sparing: Sparing) -> Bool {
+pub spec fn is_picked_clean(farm: Farm, sparing: Sparing) -> Bool {
   every patch in farm.patches {
     every strain in patch.portions { not may_eat(farm, strain, sparing) }
   }
