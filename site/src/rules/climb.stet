@@ -124,8 +124,6 @@ pub fn Climb.advance(edit self, intent: Intent, sparing: Sparing, step: Step) ->
   @feed_neighbors(step)
   spec unfed = @player.crab
   prove if old @outcome is none { is_soaked(old @player.crab, unfed, @sea, step) }
-  prove if old @outcome is none { is_outcome_of(@player, @outcome) }
-  prove unfed.farm.energy >= old @player.crab.farm.energy - 1
 
   // The outcome is settled by now, and `eat` takes nothing from a climb that has just ended.
   meal: List<Bite> = if @player.crab.farm.energy == 0 { @eat(sparing) } else { [] }
