@@ -154,6 +154,26 @@ test "the crab's own meal leaves what's spared, and it eats again once less is s
   expect climb.outcome is none and climb.advance(up, Sparing(), 25).size == min(8, 10 - eaten)
 }
 
+// These figures are from before the crab ate by itself. A portion is written as its color's key.
+test "until its energy first runs out, a careful player grows the same hair as it always has" {
+  set_time_limit(120s)
+  (seed, steps, hair, budding, charring) = each(
+    (1, 1138, "12,1112,11112,1111,11213,11212,11212,2222,1,1,1,1,13,113,1113,1111", 9.5057, 0.4188),
+    (2, 1222, "1123,11122,112123,1124,1123,11223,123,1,1,1,1,1,1,113,1113,12223", 7.3952, 1.7229),
+    (3, 1302, "111,1111,11111,12111,111211,112121,11222,1,,,,,,11,111,1121", 7.1913, 0.4262),
+  )
+  var climb = Climb(seed)
+  for _ in 1..steps {
+    expect climb.advance(careful_intent(climb), Sparing(), 25).is_empty()
+  }
+
+  patches = climb.player.crab.farm.patches
+  expect patches.map(patch => patch.portions.map(it => "{Int(it) + 1}").join("")).join(",") == hair
+  expect patches.sum(patch => patch.budding()).is_near(budding, 0.0001)
+  expect patches.sum(patch => patch.charring()).is_near(charring, 0.0001)
+  expect climb.advance(careful_intent(climb), Sparing(), 25).size == 8
+}
+
 test "the neighbors keep to better ledges than most as the plume shifts, and grow food there" {
   var climb = Climb(each(1, 2)), held = List<F64>(), all = List<F64>()
   for _ in 0..30 {
