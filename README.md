@@ -36,7 +36,7 @@ An address that ends in `?chimney=7` opens on the same chimney for everyone, and
 ## The rules that it keeps
 
 **Each patch of hair grows or scorches according to the water at that very spot.**
-- Proved: at each step of a climb, each of the player's 16 patches changes only by the water at its own spot. So does each patch of all 14 neighbors, in the same sea, apart from what they then eat. Water at 40°C or more burns a patch, the hotter the worse, and no other water harms it. From 8 to 39°C, a patch that isn't full or scorched grows by the water's richness, and what grows is that water's strain.
+- Proved: at each step of a climb, each of the player's 16 patches changes only by the water at its own spot, apart from what the crab then eats. So does each patch of all 14 neighbors, in the same sea. Water at 40°C or more burns a patch, the hotter the worse, and no other water harms it. From 8 to 39°C, a patch that isn't full or scorched grows by the water's richness, and what grows is that water's strain.
 - Only tested: the plume's temperatures and minerals, the stirring, and where each patch is on the arms, all of which the proofs take as given. So is how long hair takes to scorch and to heal.
 
 **Other crabs move toward the best free ledge they can sense.**
@@ -48,9 +48,13 @@ An address that ends in `?chimney=7` opens on the same chimney for everyone, and
 - Proved, for the player and the neighbors: the number of portions on the arms falls by just what the energy gains. That's eight, unless the edible food runs out or the energy gets to 100. Each portion is the one that the rule above gives, ties included. The others keep their order and their colors, and each patch keeps its scorch and its growth toward the next portion. No energy comes any other way. A neighbor eats when it has over 70 portions and room for more energy, and only then, and it spares nothing.
 - Only tested: that one press of Eat is one meal, and none during a pause, and that the neighbors use up energy, which makes room for their meals.
 
+**The crab eats by itself when its energy runs out, and only then.**
+- Proved: a step ends with a meal just if it leaves the crab with no energy and the climb goes on. That meal keeps every rule above and below, so it removes exactly the portions that it adds to the energy, and takes nothing that's spared. No step of a climb that goes on ends with no energy and edible food, and none that ends a climb has a meal.
+- Only tested: the meal's crumbs and tones, that nothing eaten shows as burned, that there's no such meal during a pause, and that until the energy first runs out, three careful climbs grow the hair that they did before the crab ate by itself.
+
 **A meal takes just what was marked, and nothing that's spared.**
 - Proved: no meal takes any of a color that's set to all, or the last six of one that's set to six. The player's arms lose just the portions in the list that's worked out for the chart, and the energy gains that many. With nothing spared, a meal takes only tips, from the fullest patches. A color's setting goes from none to six to all and back, and leaves the other colors alone.
-- Only tested: that the chart, the Eat button and the crumbs show that list, that each key or press moves the right color's setting once, that the page's meals use those settings, and that they last. So is that a whole climb with nothing spared scores what it did before there was sparing.
+- Only tested: that the chart, the Eat button and the crumbs show that list, that each key or press moves the right color's setting once, that the page's meals use those settings, and that they last. So is that a whole climb with nothing spared, whose player eats in time, scores what it did before there was sparing.
 
 **A climb ends when it should, and a lower score never replaces the best.**
 - Proved: a climb ends just when the crab is at the summit, at full heat, or out of both energy and food. After that its result and its hair never change. The score is as given above, and the new best is the greater of that and the old one.
@@ -58,7 +62,7 @@ An address that ends in `?chimney=7` opens on the same chimney for everyone, and
 
 The proofs are about one step or one meal, and say nothing of a call that panics. Indexes and overflows that the compiler can't rule out are checked at run time.
 
-Cutting frames into steps, the player's walking and falling, balance, body heat, the cost of each effort, what a crab with no energy can do, the advice, the controls, the pause, the address and what the page shows are only tested. Three page tests play to the summit with the keys, and one of them looks inside the saved portrait. Others compare the canvas's pixels with the water, the mats, the crumbs and the player's hair, and look for the crab under the advice in each frame of a short climb, in six phone windows. The keys are tested on eight keyboard layouts, and the panels in phone windows down to 320 by 450 and 568 by 250. A test hears which tones are asked for, but none listens to the browser's own sound, or looks at the other sparks or the neighbors' hair on the canvas. What a screen reader gets is read back, but no real one was tried. The keys that Windows and a Mac fail to report are tested only with made-up events.
+Cutting frames into steps, the player's walking and falling, balance, body heat, the cost of each effort, what a crab with no energy can do, the advice, the controls, the pause, the address and what the page shows are only tested. Four page tests play to the summit with the keys, and one of them looks inside the saved portrait. Others compare the canvas's pixels with the water, the mats, the crumbs and the player's hair, and look for the crab under the advice in each frame of a short climb, in six phone windows. The keys are tested on eight keyboard layouts, and the panels in phone windows down to 320 by 450 and 568 by 250. A test hears which tones are asked for, but none listens to the browser's own sound, or looks at the other sparks or the neighbors' hair on the canvas. What a screen reader gets is read back, but no real one was tried. The keys that Windows and a Mac fail to report are tested only with made-up events.
 
 ## What the brief left open
 
