@@ -49,7 +49,7 @@ An address that ends in `?chimney=7` opens on the same chimney for everyone, and
 - Only tested: that one press of Eat is one meal, and none during a pause, and that the neighbors use up energy, which makes room for their meals.
 
 **The crab eats by itself when its energy runs out, and only then.**
-- Proved: a step ends with a meal just if it leaves the crab with no energy and the climb goes on. That meal keeps every rule above and below, so it removes exactly the portions that it adds to the energy, and takes nothing that's spared. No step of a climb that goes on ends with no energy and edible food, and none that ends a climb has a meal.
+- Proved: at each step, the player's crab has a meal just if it then has no energy and some edible food, and the climb goes on. It's the meal that Eat would take, so it removes exactly the portions that it adds to the energy, and nothing that's spared. No step leaves a climbing crab with no energy and edible food.
 - Only tested: the meal's crumbs and tones, that nothing eaten shows as burned, that there's no such meal during a pause, and that until the energy first runs out, three careful climbs grow the hair that they did before the crab ate by itself.
 
 **A meal takes just what was marked, and nothing that's spared.**
