@@ -35,34 +35,39 @@ An address that ends in `?chimney=7` opens on the same chimney for everyone, and
 
 ## The rules that it keeps
 
+A climb moves on in steps of at most 25 milliseconds. Each proof is about one step or one meal.
+
 **Each patch of hair grows or scorches according to the water at that very spot.**
 - Proved: at each step of a climb, each of the player's 16 patches changes only by the water at its own spot, apart from what the crab then eats. So does each patch of all 14 neighbors, in the same sea. Water at 40°C or more burns a patch, the hotter the worse, and no other water harms it. From 8 to 39°C, a patch that isn't full or scorched grows by the water's richness, and what grows is that water's strain.
-- Only tested: the plume's temperatures and minerals, the stirring, and where each patch is on the arms, all of which the proofs take as given. So is how long hair takes to scorch and to heal.
+- Only tested: the plume's temperatures and minerals, the stirring, where each patch is on the arms, and how long hair takes to scorch and to heal.
 
 **Other crabs move toward the best free ledge they can sense.**
-- Proved: at each step, every neighbor in turn picks a free ledge within its range, and no other such ledge is better, or as good and nearer. It walks there at its full pace, and holds the ledge once it arrives. With no such ledge it stays put. Its body is always at its place in the colony. No two crabs ever hold one ledge, the player included.
+- Proved: at each step, every neighbor in turn picks a free ledge within its range, and no other such ledge is better, or as good and nearer. It walks there at its full pace, and holds the ledge once it arrives. With no such ledge it stays put. No two crabs ever hold one ledge, the player included.
 - Proved: a ledge's worth is the thickness of its mat, in three grades. Each mat follows, about two seconds behind, the water that a crab on that ledge would stand in. That's best from 6 to 12°C, and worthless up to 2°C or from 30°C.
-- Only tested: how the ledges are laid out, turning a place in the colony into a point in the sea, and that the player is really at any ledge that it holds.
+- Only tested: how the ledges are laid out, where their places fall in the sea, and that the player is really at any ledge that it holds.
 
 **Eating removes exactly the portions it adds to the crab's energy.**
 - Proved, for the player and the neighbors: the number of portions on the arms falls by just what the energy gains. That's eight, unless the edible food runs out or the energy gets to 100. Each portion is the one that the rule above gives, ties included. The others keep their order and their colors, and each patch keeps its scorch and its growth toward the next portion. No energy comes any other way. A neighbor eats when it has over 70 portions and room for more energy, and only then, and it spares nothing.
-- Only tested: that one press of Eat is one meal, and none during a pause, and that the neighbors use up energy, which makes room for their meals.
+- Only tested: that one press of Eat is one meal.
 
 **The crab eats by itself when its energy runs out, and only then.**
-- Proved: at each step, the player's crab has a meal just if it then has no energy and some edible food, and the climb goes on. It's the meal that Eat would take, so it removes exactly the portions that it adds to the energy, and nothing that's spared. No step leaves a climbing crab with no energy and edible food.
-- Only tested: the meal's crumbs and tones, that nothing eaten shows as burned, that there's no such meal during a pause, and that until the energy first runs out, three careful climbs grow the hair that they did before the crab ate by itself.
+- Proved: when a step leaves the player's crab with no energy and some edible food, it eats in that same step, unless the climb has ended. It eats by itself at no other time. It takes the meal that Eat would, so that meal too removes exactly the portions that it adds to the energy.
+- Only tested: that nothing eaten shows as burned. Three careful climbs also check that, until the energy first runs out, the hair grows as it did before the crab could eat by itself.
 
 **A meal takes just what was marked, and nothing that's spared.**
-- Proved: no meal takes any of a color that's set to all, or the last six of one that's set to six. The player's arms lose just the portions in the list that's worked out for the chart, and the energy gains that many. With nothing spared, a meal takes only tips, from the fullest patches. A color's setting goes from none to six to all and back, and leaves the other colors alone.
-- Only tested: that the chart, the Eat button and the crumbs show that list, that each key or press moves the right color's setting once, that the page's meals use those settings, and that they last. So is that a whole climb with nothing spared, whose player eats in time, scores what it did before there was sparing.
+- Proved: no meal takes any of a color that's set to all, or the last six of one that's set to six. A meal takes exactly the portions that were picked out for the chart to mark. With nothing spared, those are the tips of the fullest patches. A color's setting goes from none to six to all and back, and leaves the other colors alone.
+- A meal goes by the settings at that moment. So on its way from all to six a color isn't protected, and the crab's own meal can take its last six.
+- Only tested: that the chart, the Eat button and the crumbs show those portions, that each key or press moves the right color's setting once, that the page's meals use those settings, and that they last. A whole climb with nothing spared, whose player eats in time, also checks that the score is what it was before there was sparing.
 
 **A climb ends when it should, and a lower score never replaces the best.**
-- Proved: a climb ends just when the crab is at the summit, at full heat, or out of both energy and food. After that its result and its hair never change. The score is as given above, and the new best is the greater of that and the old one.
+- Proved: a climb ends as soon as the crab is at the summit, at full heat, or out of both energy and food, and no sooner. After that no step or meal changes its result or its hair, though starting another climb discards both. The score is as given above, and the new best is the greater of that and the old one.
 - Only tested: that the page saves that best, and only at the summit.
 
-The proofs are about one step or one meal, and say nothing of a call that panics. Indexes and overflows that the compiler can't rule out are checked at run time.
+The proofs say nothing of a step or a meal that stops with an error. Indexes and overflows that the compiler can't rule out are checked at run time.
 
-Cutting frames into steps, the player's walking and falling, balance, body heat, the cost of each effort, what a crab with no energy can do, the advice, the controls, the pause, the address and what the page shows are only tested. Four page tests play to the summit with the keys, and one of them looks inside the saved portrait. Others compare the canvas's pixels with the water, the mats, the crumbs and the player's hair, and look for the crab under the advice in each frame of a short climb, in six phone windows. The keys are tested on eight keyboard layouts, and the panels in phone windows down to 320 by 450 and 568 by 250. A test hears which tones are asked for, but none listens to the browser's own sound, or looks at the other sparks or the neighbors' hair on the canvas. What a screen reader gets is read back, but no real one was tried. The keys that Windows and a Mac fail to report are tested only with made-up events.
+These are only tested, for all of the rules: how fast any crab uses up its energy, and so when it runs out; what a crab with no energy can do; the player's walking, falling, balance and body heat; that nothing grows or is eaten in a pause; cutting frames into steps; and the controls, the address, the advice, the sounds and what the page shows.
+
+Four page tests play to the summit with the keys, and one of them looks inside the saved portrait. Others compare the canvas's pixels with the water, the mats, the crumbs and the player's hair, and look for the crab under the advice in each frame of a short climb, in six phone windows. The keys are tested on eight keyboard layouts, and the panels in phone windows down to 320 by 450 and 568 by 250. A test hears which tones are asked for, but none listens to the browser's own sound, or looks at the other sparks or the neighbors' hair on the canvas. What a screen reader gets is read back, but no real one was tried. The keys that Windows and a Mac fail to report are tested only with made-up events.
 
 ## What the brief left open
 
