@@ -1,6 +1,8 @@
 import test_tabs { BrowserTab, becomes_true, css, open_blank_tab, open_tab, wait }
 import ./pictures { Picture, read_png }
-import ./playing { energy, hold, meters, portions, start_climbing, start_on_first_ledge }
+import ./playing {
+  energy, hold, meters, portions, start_climbing, start_on_first_ledge, start_on_phone,
+}
 import ./rules/climb { Climb, careful_intent, play }
 import ./rules/climber { Intent }
 import ./rules/sparing { Sparing, spare }
@@ -21,11 +23,13 @@ fn keys_for(intent: Intent) -> List<Text> {
 }
 
 // Plays the careful player's moves on the page and on the bare rules side by side, a frame at a
-// time, and returns the rules' climb. `sparing` is what the page has been told to spare.
+// time, and returns the rules' climb. `sparing` is what the page has been told to spare. With
+// `ends_on_stick`, a finger on a phone's stick makes the last move, and is left there.
 fn climb_to_summit(
   tab: BrowserTab,
   sparing: Sparing = Sparing(),
   presses_eat: Bool = true,
+  ends_on_stick: Bool = false,
 ) -> Climb {
   var climb = Climb(1), held = List<Text>()
   play(edit climb, Intent {}, 500ms)
@@ -40,14 +44,20 @@ fn climb_to_summit(
 
     intent = careful_intent(climb)
     play(edit climb, intent, 250ms, sparing: sparing)
-    keys = keys_for(intent)
+    var keys = keys_for(intent)
+    if ends_on_stick and climb.outcome is not none {
+      tab.resize(390, 800)
+      tab.finger_down(css(".stick"), 60.0, 30.0)
+      keys = []
+    }
+
     for key in held.filter(key => not keys.has(key)) { tab.key_up(key) }
     for key in keys.filter(key => not held.has(key)) { tab.key_down(key) }
     held = keys
     wait(250ms)
   }
 
-  tab.resize(1280, 800)
+  if not ends_on_stick { tab.resize(1280, 800) }
   climb
 }
 
@@ -177,6 +187,17 @@ test "the same careful climb scores 194 if the crab is left to eat by itself" {
     "Colors with 6 or more 3 × 20 60",
   ]
   expect tab.texts(css(".total")) == ["194 points"]
+}
+
+test "lifting the finger that steered to the summit leaves the result, and its portrait" {
+  set_time_limit(8m)
+  tab = start_on_phone()
+  _ = climb_to_summit(tab, presses_eat: false, ends_on_stick: true)
+  expect tab.texts(css(".total")) == ["194 points"]
+  tab.finger_up()
+  expect (tab.address(), tab.texts(css(".total"))) == ("/?chimney=1", ["194 points"])
+  tab.tap("Save a portrait")
+  expect becomes_true(10s, () => tab.downloads().size == 1)
 }
 
 test "a climb that's lost sets no best, whatever grew on the way" {

@@ -1,18 +1,7 @@
-import test_tabs { BrowserTab, css, open_blank_tab, wait }
-import ./playing { balance, energy, hold, meters, portions, start_on_first_ledge }
+import test_tabs { css, wait }
+import ./playing { balance, energy, hold, meters, portions, start_on_first_ledge, start_on_phone }
 
 with test_tabs
-
-fn start_on_phone() -> BrowserTab {
-  tab = open_blank_tab()
-  tab.add_touch_screen()
-  tab.resize(390, 800)
-  tab.visit("/?chimney=1")
-  tab.set_frame_rate(4)
-  tab.tap("Start climbing")
-  wait(500ms)
-  tab
-}
 
 test "a phone's player can climb, wave, grip and eat, with several fingers at once" {
   set_time_limit(120s)

@@ -12,6 +12,22 @@ pub fn start_climbing() -> BrowserTab {
   tab
 }
 
+pub fn open_on_phone(width: Int, height: Int) -> BrowserTab {
+  tab = open_blank_tab()
+  tab.add_touch_screen()
+  tab.resize(width, height)
+  tab.visit("/?chimney=1")
+  tab.set_frame_rate(4)
+  tab
+}
+
+pub fn start_on_phone(width: Int = 390, height: Int = 800) -> BrowserTab {
+  tab = open_on_phone(width, height)
+  tab.tap("Start climbing")
+  wait(500ms)
+  tab
+}
+
 pub fn hold(tab: BrowserTab, keys: [Str], time: Duration) {
   for key in keys { tab.key_down(key) }
   wait(time)
