@@ -1,9 +1,23 @@
-import test_tabs { becomes_true, css }
-import ./playing { settings, start_on_phone }
+import random
+import test_tabs { BoundingBox, BrowserTab, becomes_true, css, wait }
+import ./playing { hold, settings, start_on_phone }
 
 with test_tabs
 
 const nothing_spared = "none none none none none none"
+
+// A point in one of `boxes`, away from its rounded corners.
+fn draw_point(edit rng: random.Rng, boxes: [BoundingBox]) -> (F64, F64) {
+  box = boxes[rng.below(boxes.size)]
+  (box.x + box.width * (0.2 + 0.6 * rng.float()), box.y + box.height * (0.2 + 0.6 * rng.float()))
+}
+
+// Puts a finger on whatever is at a point of the window.
+fn touch(tab: BrowserTab, point: (F64, F64), finger: Int = 1) {
+  front = css(if tab.is_visible("Paused") { "dialog" } else { "main" })
+  box = tab.bounding_box(front)
+  tab.finger_down(front, point.0 - box.x, point.1 - box.y, finger: finger)
+}
 
 test "lifting the finger that steered until Out of steam leaves that card" {
   set_time_limit(4m)
@@ -21,4 +35,40 @@ test "a finger that's on a round button when P is pressed spares nothing as it l
   tab.press("p")
   tab.finger_up()
   expect (tab.is_visible("Paused"), settings(tab)) == (true, nothing_spared)
+}
+
+test "wherever a finger went down, its lift changes nothing once a pause has opened or closed" {
+  set_time_limit(4m)
+  (width, height) = each((568, 250), (320, 450))
+  tab = start_on_phone(width: width, height: height)
+  places = tab.bounding_boxes(css("canvas, .stick, button"))
+  var rng = random.new(1)
+  for _ in 0..40 {
+    point = draw_point(edit rng, places)
+    touch(tab, point)
+    for _ in 0..=rng.below(2) { tab.press("p") }
+    before = tab.screen()
+    tab.finger_up()
+    expect (point, tab.screen()) == (point, before)
+  }
+}
+
+test "a result stays as a finger lifts, whichever of its card's controls has opened under it" {
+  set_time_limit(4m)
+  (width, height) = each((568, 250), (320, 450))
+  tab = start_on_phone(width: width, height: height)
+  hold(tab, ["up", "right"], 19s)
+  var rng = random.new(1)
+  for control in tab.bounding_boxes(css(".story button, .story a")) {
+    tab.click("Retry chimney 1")
+    for key in ["up", "right"] { tab.key_down(key) }
+    wait(17s)
+    touch(tab, draw_point(edit rng, [control]))
+    expect not tab.is_visible("Out of steam")
+    expect becomes_true(5s, () => tab.is_visible("Out of steam"))
+    for key in ["up", "right"] { tab.key_up(key) }
+    before = tab.screen()
+    tab.finger_up()
+    expect tab.screen() == before
+  }
 }
