@@ -19,7 +19,9 @@ It's written in Stet, whose pages are experimental, and has been tried only in C
 
 On any keyboard, WASD are the keys in their QWERTY places, and they only steer. E, P and M work both by their letters and in their QWERTY places. One press of Escape pauses, whatever tooltip shows.
 
-A pause changes nothing about the climb. A key or a finger that's held through it still counts, and so does Shift or a steering key that goes down during it. A finger that was down before a pause presses nothing when it lifts. A new climb starts with nothing held. The page can't tell what's let go while you're in another window or tab, in the browser's right-click menu, or holding Command on a Mac. So it counts those keys and fingers as let go, and you press them again.
+A pause changes nothing about the climb. A key or a finger that's held through it still counts, and so does Shift or a steering key that goes down during it. A new climb starts with nothing held. The page can't tell what's let go while you're in another window or tab, in the browser's right-click menu, or holding Command on a Mac. So it counts those keys and fingers as let go, and you press them again.
+
+A finger presses only what it went down on, and at most once. One that was down before a card or the pause opened presses nothing when it lifts, so a climb's result stays until you choose to leave it.
 
 The plume carries sulfur, then iron, then methane. Each feeds one color in mild water (8 to 21°C) and another in hot water (22 to 39°C), and the black smoke scorches. At the summit a portion scores 2, or 3 if it's a hot one, and each color with six portions or more adds 20.
 

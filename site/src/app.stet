@@ -7,6 +7,7 @@ import ./cards
 import ./chimes
 import ./controls
 import ./draw/scene { Scene }
+import ./fingers
 import ./game
 import ./hud
 import ./keyboard
@@ -47,6 +48,15 @@ fn listen() {
 
   // The page hears nothing while the browser's own menu is open.
   window.on_contextmenu(event => if not event.default_prevented { controls.release_all() })
+  fingers.listen()
+}
+
+// A finger that was down before a card or the pause opened presses nothing when it lifts.
+task forget_fingers {
+  run while not game.is_playing
+  restart on game.phase
+
+  fingers.forget()
 }
 
 fn hear(event: KeyboardEvent, takes: fn(KeyEvent) -> Bool) {
@@ -78,8 +88,6 @@ fn animate(canvas: HTMLCanvasElement) {
   }
 }
 
-// The canvas, the pad and the colors prevent the default of a touch's end. Otherwise a finger
-// that's lifted in a pause would click whatever had opened under it.
 view Page() {
   <main class="dark" on.mount={listen()}>
     <canvas
@@ -89,7 +97,6 @@ view Page() {
       on.pointerdown={controls.press(event, controls.in_water(event))}
       on.pointermove={controls.drag(event, controls.in_water(event))}
       on.contextmenu={event.prevent_default()}
-      on.touchend={event.prevent_default()}
     ></canvas>
     if game.phase == :title {
       <cards.Title/>

@@ -22,7 +22,7 @@ pub fn habitat(strain: Strain) -> Text {
 // These fit in the Arms panel. A long press mustn't open the browser's menu, here or in the pause's
 // list, since that lets go of everything.
 pub view Chips() {
-  <div class="chips" on.contextmenu={event.prevent_default()} on.touchend={event.prevent_default()}>
+  <div class="chips" on.contextmenu={event.prevent_default()}>
     for strain in Strain.all { <Chip strain={strain}/> }
   </div>
 }

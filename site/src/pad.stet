@@ -7,7 +7,7 @@ import ./keyboard { Control }
 pub view Pad() {
   live meal = game.next_meal.size
 
-  <div class="pad" on.contextmenu={event.prevent_default()} on.touchend={event.prevent_default()}>
+  <div class="pad" on.contextmenu={event.prevent_default()}>
     <Stick/>
     <HoldButton control={:wave} label="Wave" key_name="Space"/>
     <HoldButton control={:grip} label="Grip" key_name="Shift"/>
