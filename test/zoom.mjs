@@ -39,6 +39,14 @@ async function pinchOutToControls(tab) {
   }
 }
 
+// The starts and ends of a pinch that has one finger on `part`, and the other above or below it.
+async function pinchFrom(tab, part, from, to) {
+  const start = await tab.middleOf(part)
+  const way = start.y < middle.y ? 1 : -1
+  const other = gap => ({ x: start.x, y: start.y + way * gap })
+  return [[start, other(from)], [other(30), other(30 + to)]]
+}
+
 await onPhone(screen, async tab => {
   await zoomAndClimb(tab, { x: 195, y: 660 }, 180)
   await pinchOutToControls(tab)
@@ -46,4 +54,22 @@ await onPhone(screen, async tab => {
   await tab.pause()
   await zoomAndClimb(tab, middle, 370)
   await pinchOutToControls(tab)
+})
+
+// Whatever part of the game fills the screen, a pinch that begins on it has to zoom out. And once
+// the page is zoomed out, two fingers there are the game's again.
+await onPhone(screen, async tab => {
+  await tab.startClimbing()
+  for (const part of ["canvas", ".stick", "[aria-label=Grip]", ".chips", "[aria-label=Mute]"]) {
+    await tab.pause()
+    await zoomAndClimb(tab, middle, 370, "dialog footer button")  // Starting over keeps it fed.
+    await bringIntoSight(tab, part)
+    const before = await tab.zoom()
+    await tab.slide(...await pinchFrom(tab, part, 350, 50))
+    assert(await tab.zoom() < before, `A pinch from ${part} zooms out.`)
+    await pinchOutToControls(tab)
+
+    await tab.slide(...await pinchFrom(tab, part, 50, 350))
+    assert.equal(await tab.zoom(), 1, `Fingers that spread from ${part} don't zoom in.`)
+  }
 })
