@@ -23,6 +23,8 @@ A pause changes nothing about the climb. A key or a finger that's held through i
 
 A finger presses only what it went down on, and at most once. One that was down before a card or the pause opened presses nothing when it lifts, so a climb's result stays until you choose to leave it.
 
+You can zoom the cards and the pause. Whenever the page is zoomed in, a pinch works anywhere on it, even during a climb, which goes on meanwhile. Once it's zoomed out, fingers on the game only play it.
+
 The plume carries sulfur, then iron, then methane. Each feeds one color in mild water (8 to 21°C) and another in hot water (22 to 39°C), and the black smoke scorches. At the summit a portion scores 2, or 3 if it's a hot one, and each color with six portions or more adds 20.
 
 You can spare none, six or all of each color, during a climb or a pause. Each press goes to the next of these. The keys in the places of QWERTY's 1 to 6 are for Seafoam, Brimstone, Blush, Rust, Lagoon and Orchid, and with Ctrl, Alt or Command they're the browser's. The page opens with none spared, and your choices last from one climb to the next. Sparing changes neither growth, scorching nor scoring, and neighbors spare nothing.

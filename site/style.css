@@ -4,9 +4,11 @@
 
 body { background: #06122a }
 
-main { position: fixed; inset: 0; overflow: hidden }
+/* Fingers on the game are the game's, except that a page that's zoomed in can be pinched out. */
+main { position: fixed; inset: 0; overflow: hidden; --game-touch: none }
+main.zoomed { --game-touch: pinch-zoom }
 
-canvas { width: 100%; height: 100%; display: block; touch-action: none }
+canvas { width: 100%; height: 100%; display: block; touch-action: var(--game-touch) }
 
 :root { --font-heading: "Iowan Old Style", "Palatino Linotype", Palatino, Georgia, serif }
 
@@ -38,7 +40,7 @@ dialog { background: #08152a }
 .overlay > header { display: flex; align-items: start; gap: 0.4rem }
 
 .tools { display: flex; gap: 0.4rem; margin-bottom: auto }
-.tools button { width: 2.5rem; height: 2.5rem; border-radius: 50%; pointer-events: auto }
+.tools button { width: 2.5rem; height: 2.5rem; border-radius: 50%; pointer-events: auto; touch-action: var(--game-touch) }
 
 /* On a phone that's on its side, the tools go beside the gauges, to leave the pad its room. */
 @media (min-width: 568px) and (max-height: 520px) {

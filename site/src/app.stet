@@ -19,6 +19,19 @@ with chimes.Speaker = chimes.WebAudio {}
 // A longer gap between frames counts as this many milliseconds.
 const longest_frame = 250
 
+// A pinch can end a hair short of all the way out. Up to this zoom, only the margins are lost.
+const least_zoom = 1.01
+
+var is_zoomed = false
+
+task follow_zoom {
+  viewport = window.visual_viewport else return
+  loop {
+    @is_zoomed = viewport.scale > least_zoom
+    _ = await viewport.next_resize()
+  }
+}
+
 // Returns whether the key is the game's alone, so that the browser mustn't act on it.
 fn key_down(event: KeyEvent) -> Bool {
   is_paused = game.phase == :paused
@@ -89,7 +102,7 @@ fn animate(canvas: HTMLCanvasElement) {
 }
 
 view Page() {
-  <main class="dark" on.mount={listen()}>
+  <main class="dark" class.zoomed={@is_zoomed} on.mount={listen()}>
     <canvas
       role="img"
       aria-label="A yeti crab on a chimney, beside a hot plume"

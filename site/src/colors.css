@@ -15,7 +15,7 @@
 .spares-everything { background: #fff6e4; color: #06122a }
 
 /* The buttons touch, so that no press falls between them and starts a wave. */
-.chips { display: flex; margin: 0 -0.5rem -0.5rem; pointer-events: auto; touch-action: none }
+.chips { display: flex; margin: 0 -0.5rem -0.5rem; pointer-events: auto; touch-action: var(--game-touch) }
 .chips button { display: grid; flex: 1; grid-template-columns: 100%; gap: 2px; min-width: 0; padding: 0.4rem 2px 0.3rem; font-size: 0.8rem; line-height: 1.25; text-align: center }
 .initials, .name { color: var(--strain) }
 

@@ -1,5 +1,5 @@
 .pad { display: flex; align-items: end; gap: 0.4rem }
-.pad > * { pointer-events: auto; touch-action: none; cursor: pointer }
+.pad > * { pointer-events: auto; touch-action: var(--game-touch); cursor: pointer }
 
 .stick {
   display: grid;
