@@ -1,6 +1,6 @@
 import random
 import test_tabs { BoundingBox, BrowserTab, becomes_true, css, wait }
-import ./playing { hold, settings, start_on_phone }
+import ./playing { energy, hold, lit, meters, settings, start_on_phone }
 
 with test_tabs
 
@@ -12,11 +12,21 @@ fn draw_point(edit rng: random.Rng, boxes: [BoundingBox]) -> (F64, F64) {
   (box.x + box.width * (0.2 + 0.6 * rng.float()), box.y + box.height * (0.2 + 0.6 * rng.float()))
 }
 
+fn middle_of(tab: BrowserTab, target: Str) -> (F64, F64) {
+  box = tab.bounding_box(target)
+  (box.x + box.width / 2.0, box.y + box.height / 2.0)
+}
+
 // Puts a finger on whatever is at a point of the window.
 fn touch(tab: BrowserTab, point: (F64, F64), finger: Int = 1) {
   front = css(if tab.is_visible("Paused") { "dialog" } else { "main" })
   box = tab.bounding_box(front)
   tab.finger_down(front, point.0 - box.x, point.1 - box.y, finger: finger)
+}
+
+fn tap_with(tab: BrowserTab, finger: Int, target: Str) {
+  tab.finger_down(target, 20.0, 10.0, finger: finger)
+  tab.finger_up(finger: finger)
 }
 
 test "lifting the finger that steered until Out of steam leaves that card" {
@@ -71,4 +81,23 @@ test "a result stays as a finger lifts, whichever of its card's controls has ope
     tab.finger_up()
     expect tab.screen() == before
   }
+}
+
+test "a second finger pauses and starts over, while the first is on Eat, Grip or a color" {
+  set_time_limit(120s)
+  tab = start_on_phone()
+  hold(tab, ["up"], 2500ms)
+  expect meters(tab) == 1.0
+  (resting, spared) = each(
+    ("Eat", nothing_spared),
+    ("Grip", nothing_spared),
+    (css(".chips .strain-blush"), "none none six none none none"),
+  )
+  touch(tab, middle_of(tab, resting))
+  tap_with(tab, 2, "Pause")
+  expect tab.is_visible("Paused")
+  tap_with(tab, 2, "Start over")
+  expect (tab.is_visible("Paused"), meters(tab), energy(tab), lit(tab)) == (false, 0.0, 50.0, [])
+  tab.finger_up()
+  expect (tab.is_visible("Paused"), settings(tab)) == (false, spared)
 }
