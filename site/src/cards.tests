@@ -198,6 +198,12 @@ test "lifting the finger that steered to the summit leaves the result, and its p
   expect (tab.address(), tab.texts(css(".total"))) == ("/?chimney=1", ["194 points"])
   tab.tap("Save a portrait")
   expect becomes_true(10s, () => tab.downloads().size == 1)
+
+  // A second finger's tap saves one too.
+  tab.finger_down(css("canvas"), 50.0, 50.0)
+  tab.finger_down("Save a portrait", 20.0, 20.0, finger: 2)
+  for finger in [2, 1] { tab.finger_up(finger: finger) }
+  expect becomes_true(10s, () => tab.downloads().size == 2)
 }
 
 test "a climb that's lost sets no best, whatever grew on the way" {

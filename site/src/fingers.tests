@@ -1,6 +1,6 @@
 import random
 import test_tabs { BoundingBox, BrowserTab, becomes_true, css, wait }
-import ./playing { energy, hold, lit, meters, settings, start_on_phone }
+import ./playing { energy, hold, lit, meters, open_on_phone, settings, start_on_phone }
 
 with test_tabs
 
@@ -100,4 +100,79 @@ test "a second finger pauses and starts over, while the first is on Eat, Grip or
   expect (tab.is_visible("Paused"), meters(tab), energy(tab), lit(tab)) == (false, 0.0, 50.0, [])
   tab.finger_up()
   expect (tab.is_visible("Paused"), settings(tab)) == (false, spared)
+}
+
+// The buttons of a climb and of its pause.
+fn buttons(is_paused: Bool) -> List<Text> {
+  if is_paused {
+    ["Keep climbing", "Start over", css(".rows .strain-blush"), css(".rows .strain-orchid")]
+  } else {
+    ["Pause", css(".tools button:last-child"), css(".chips .strain-rust"), "Grip"]
+  }
+}
+
+// Taps drawn buttons, and returns what shows after each. A crowded tap has up to two other fingers
+// resting at drawn places, which may be buttons too. They're called off before they can press.
+fn play_taps(is_crowded: Bool) -> List<Text> {
+  tab = start_on_phone()
+  tab.set_frame_rate(1)
+  in_climb = tab.bounding_boxes(css("canvas, .stick, .pad button, .tools button"))
+  var rng = random.new(1), shown = List<Text>()
+  for _ in 0..20 {
+    is_paused = tab.is_visible("Paused")
+    for finger in 2..=2 + rng.below(2) {
+      point = draw_point(edit rng, if is_paused { in_climb[..1] } else { in_climb[1..] })
+      if is_crowded { touch(tab, point, finger: finger) }
+    }
+
+    button = buttons(is_paused)[rng.below(4)]
+    tap_with(tab, 1, button)
+    if is_crowded { tab.cancel_touch() }
+    wait(1s)
+    shown.push("{button}: {tab.is_visible("Paused")} {tab.is_visible("Unmute")} {settings(tab)}")
+  }
+
+  tab.store(:local, "muted", none)
+  tab.close()
+  shown
+}
+
+test "a tap does just what it would alone, wherever other fingers rest in a climb or a pause" {
+  set_time_limit(8m)
+  expect play_taps(true) == play_taps(false)
+}
+
+test "a second finger's tap works on the cards, and on the notice that nothing could be saved" {
+  set_time_limit(4m)
+  tab = open_on_phone(320, 450)
+  tab.set_storage_full(true)
+  tab.finger_down(css("h1"), 10.0, 10.0)
+  tap_with(tab, 2, "Start climbing")
+  tab.press("m")
+  expect becomes_true(1s, () => tab.is_visible("Dismiss"))
+  tap_with(tab, 2, "Dismiss")
+  expect becomes_true(1s, () => not tab.is_visible("Dismiss"))
+  tab.finger_up()
+
+  // The resting finger's stick has gone by the time of the tap.
+  for way in ["Retry chimney 1", "New chimney"] {
+    tab.finger_down(css(".stick"), 85.0, 20.0)
+    expect becomes_true(20s, () => tab.is_visible("Out of steam"))
+    tap_with(tab, 2, way)
+    tab.finger_up()
+    expect (energy(tab), tab.address() == "/?chimney=1") == (50.0, way != "New chimney")
+  }
+}
+
+test "a tap counts beside a finger that has scrolled the pause and stayed down" {
+  set_time_limit(120s)
+  tab = start_on_phone(width: 320, height: 450)
+  tab.press("p")
+  top = tab.bounding_box(css(".rows")).y
+  tab.finger_down(css(".rows .strain-blush"), 50.0, 20.0)
+  tab.finger_move(css(".rows .strain-blush"), 50.0, 60.0)
+  expect tab.bounding_box(css(".rows")).y > top
+  tap_with(tab, 2, css(".rows .strain-rust"))
+  tab.finger_up()
+  expect settings(tab) == "none none none six none none"
 }
