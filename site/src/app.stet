@@ -55,7 +55,6 @@ fn key_down(event: KeyEvent) -> Bool {
 fn listen() {
   window.on_keydown(event => hear(event, key => key_down(key)), capture: true)
   window.on_keyup(event => hear(event, key => controls.key_up(key)), capture: true)
-  window.on_pointerdown(event => controls.note_pointer(event.is_primary), capture: true)
   window.on_pointerup(event => controls.lift(event.pointer_id), capture: true)
   window.on_pointercancel(event => controls.lift(event.pointer_id), capture: true)
 
@@ -137,7 +136,6 @@ view Overlay() {
         data-tip="Pause and help"
         data-tip-keys="P"
         on.click={game.pause()}
-        on.pointerdown={if controls.is_second_finger(event) { game.pause() }}
       >
         <Icon name={icons.pause}/>
       </button>
@@ -148,7 +146,6 @@ view Overlay() {
         data-tip={label}
         data-tip-keys="M"
         on.click={chimes.toggle()}
-        on.pointerdown={if controls.is_second_finger(event) { chimes.toggle() }}
       >
         <Icon name={if chimes.is_muted { icons.volume_x } else { icons.volume_2 }}/>
       </button>

@@ -61,14 +61,7 @@ pub view Paused() {
       <colors.Rows/>
       <footer>
         <button on.click={game.start_over()}>"Start over"</button>
-        <button
-          class="primary"
-          autofocus
-          on.click={game.play()}
-          on.pointerdown={if controls.is_second_finger(event) { game.play() }}
-        >
-          "Keep climbing"
-        </button>
+        <button class="primary" autofocus on.click={game.play()}>"Keep climbing"</button>
       </footer>
     </div>
   </dialog.Dialog>

@@ -1,6 +1,5 @@
 // The six colors, with how much there is of each and how much is spared. A press spares more.
 import icons { Icon }
-import ./controls
 import ./game
 import ./keyboard
 import ./rules/verdict { points_per_portion, portions_for_a_color }
@@ -27,7 +26,7 @@ pub view Chips() {
   </div>
 }
 
-// Like Eat, this goes by the press, since a finger makes no click while another is down.
+// Like Eat, this counts as soon as it's pressed.
 view Chip(strain: Strain) {
   live portions = portions_of(strain)
   live spared = game.sparing.of(strain)
@@ -52,24 +51,12 @@ pub view Rows() {
   </ul>
 }
 
-// This goes by the click, so that neither a scroll nor a double tap on Pause spares anything. A
-// finger that makes no click counts when it's lifted from the row that it went down on.
+// This goes by the click, so that a scroll spares nothing.
 view Row(strain: Strain) {
   live portions = portions_of(strain)
   live spared = game.sparing.of(strain)
-  var pointer: Int? = none
 
-  fn lift(event: PointerEvent) {
-    is_inside = 0.0 <= event.x <= event.width and 0.0 <= event.y <= event.height
-    if controls.is_multitouch and @pointer == event.id and is_inside { game.spare(strain) }
-  }
-
-  <button
-    class="plain strain-{strain.name}"
-    on.pointerdown={@pointer = event.id}
-    on.pointerup={lift(event)}
-    on.click={if event.click_count == 0 or not controls.is_multitouch { game.spare(strain) }}
-  >
+  <button class="plain strain-{strain.name}" on.click={game.spare(strain)}>
     <kbd>{keyboard.digit_for(strain)}</kbd>
     <span class="name">" {strain.label} "</span>
     <Count portions={@portions}/>

@@ -58,15 +58,6 @@ pub fn drag(event: PointerEvent, pressed: Press) {
 
 pub fn lift(pointer: Int) { @presses.retain((id, _) => id != pointer) }
 
-// A finger makes no click while another is down.
-pub fn is_second_finger(event: PointerEvent) -> Bool { event.touch and not @presses.is_empty() }
-
-// Whether the latest pointer to go down anywhere was a finger that joined others. Then none of them
-// makes a click.
-pub var is_multitouch = false
-
-pub fn note_pointer(is_primary: Bool) { @is_multitouch = not is_primary }
-
 pub fn release_all() {
   @keys = Set()
   @presses = Map()

@@ -1,18 +1,29 @@
-// A finger presses only what it went down on. Left to itself, the browser ends a touch with a click
-// on whatever is there by then.
+// A finger presses only what it went down on, and at most once. Left to itself, the browser ends a
+// lone touch with a click on whatever is there by then, and makes no click while two are down.
+//
+// This goes by touch events, since there are no pointer events beside a finger that has scrolled.
 import browser
 import ./rules/vector { Vector }
 
-// `place` is where in the page it went down, and `covered` is what was there.
-data Finger { place: Vector, covered: Element }
+// A tap ends within this many of the screen's pixels of where it began.
+const tap_slack = 20.0
+
+// A finger as it went down, at `start` on the screen and `place` in the page, over `covered`.
+data Finger { start: Vector, place: Vector, covered: Element, zoom: F64? }
 
 // The fingers that may yet press something, by their touches' ids.
 var fingers = Map<Int, Finger>()
 var last_touched: Element? = none
 
+// Whether the latest finger to go down joined others. Then the browser makes no click for any.
+var is_multitouch = false
+
 pub fn listen() {
   window.on_touchstart(event => put_down(event), capture: true)
   window.on_touchend(event => lift(event), capture: true)
+
+  // The browser has taken the fingers, as for a scroll or a pinch.
+  window.on_pointercancel(_ => forget(), capture: true)
 }
 
 // The window doesn't hear a finger lift from something that has since been removed. Only a lone
@@ -33,25 +44,53 @@ fn thing_at(place: Vector) -> Element? {
   part.closest("button, a") else part
 }
 
+fn on_screen(touch: Touch) -> Vector { Vector(touch.screen_x, touch.screen_y) }
+
+fn zoom() -> F64? { window.visual_viewport?.scale }
+
 fn Finger.is_on_same_thing(self) -> Bool { @covered.is_same_node(thing_at(@place)) }
 
+fn Finger.is_tap(self, end: Touch) -> Bool {
+  (on_screen(end) - @start).length() <= tap_slack and zoom() == @zoom and @is_on_same_thing()
+}
+
 fn put_down(event: TouchEvent) {
+  @is_multitouch = event.touches.size > 1
   for touch in event.changed_touches {
     @fingers.retain((id, _) => id != touch.identifier)
     @last_touched = touch.target.as<Element>()
     place = Vector(touch.client_x, touch.client_y)
-    if thing_at(place) is some(covered) { @fingers[touch.identifier] = Finger { place, covered } }
+    covered = thing_at(place) else continue
+    @fingers[touch.identifier] = Finger { start: on_screen(touch), place, covered, zoom: zoom() }
   }
 }
 
 fn lift(event: TouchEvent) {
   for touch in event.changed_touches {
-    is_tap = @fingers.swap_remove(touch.identifier) is some(finger) and finger.is_on_same_thing()
-    if not is_tap { prevent_click(event) }
+    is_tap = @fingers.swap_remove(touch.identifier) is some(finger) and finger.is_tap(touch)
+    if @is_multitouch or not is_tap { prevent_click(event) }
+    if @is_multitouch and is_tap { click(touch) }
   }
 }
 
 // The end of a scroll can't be prevented, and makes no click.
 fn prevent_click(end: TouchEvent) {
   if end.cancelable { end.prevent_default() }
+}
+
+// Makes the click that a lone finger would have. Its count of 1 tells it from a screen reader's.
+action click(touch: Touch) {
+  overlap if running
+
+  button = touch.target.as<Element>()?.closest("button, a") else return
+  _ = await button.dispatch_event(
+    MouseEvent(
+      "click",
+      bubbles: true,
+      cancelable: true,
+      detail: 1,
+      client_x: touch.client_x,
+      client_y: touch.client_y,
+    )
+  )
 }

@@ -11,8 +11,7 @@ pub view Pad() {
     <Stick/>
     <HoldButton control={:wave} label="Wave" key_name="Space"/>
     <HoldButton control={:grip} label="Grip" key_name="Shift"/>
-    // A finger makes no click while another is down, so this goes by the press. A click
-    // with no count is a screen reader's.
+    // This counts as soon as it's pressed. A click with no count is a screen reader's.
     <button
       class="panel"
       aria-label="Eat"
