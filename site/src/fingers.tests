@@ -176,3 +176,20 @@ test "a tap counts beside a finger that has scrolled the pause and stayed down" 
   tab.finger_up()
   expect settings(tab) == "none none none six none none"
 }
+
+test "a double tap on Pause only pauses, with another finger on Grip" {
+  set_time_limit(120s)
+  (width, height) = each((568, 250), (800, 360))
+  tab = start_on_phone(width: width, height: height)
+  button = tab.bounding_box("Pause")
+  tab.finger_down("Grip", 30.0, 30.0)
+  for gap in [150ms, 1s] {
+    touch(tab, (button.x + 20.0, button.y + 30.0), finger: 2)
+    tab.finger_up(finger: 2)
+    wait(gap)
+  }
+
+  expect (tab.is_visible("Paused"), settings(tab)) == (true, nothing_spared)
+  tap_with(tab, 2, css(".rows .strain-rust"))
+  expect settings(tab) == "none none none six none none"
+}
