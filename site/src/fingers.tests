@@ -1,6 +1,8 @@
 import random
 import test_tabs { BoundingBox, BrowserTab, becomes_true, css, wait }
-import ./playing { energy, hold, lit, meters, open_on_phone, settings, start_on_phone }
+import ./playing {
+  counts, energy, hold, lit, meters, open_on_phone, settings, start_dancing, start_on_phone,
+}
 
 with test_tabs
 
@@ -192,4 +194,48 @@ test "a double tap on Pause only pauses, with another finger on Grip" {
   expect (tab.is_visible("Paused"), settings(tab)) == (true, nothing_spared)
   tap_with(tab, 2, css(".rows .strain-rust"))
   expect settings(tab) == "none none none six none none"
+}
+
+// Taps a point, with or without another finger down. That one is called off before it can press.
+fn tap_at(tab: BrowserTab, point: (F64, F64), is_crowded: Bool) {
+  if is_crowded { touch(tab, (160.0, 200.0), finger: 2) }
+  touch(tab, point)
+  tab.finger_up()
+  if is_crowded { tab.cancel_touch() }
+}
+
+test "the second half of a double tap presses nothing that the first put in its place" {
+  set_time_limit(8m)
+  tab = start_dancing()
+  tab.set_frame_rate(1)
+  var rng = random.new(1)
+  for (width, height) in [(568, 250), (320, 450)] {
+    tab.resize(width, height)
+    for step in 0..16 {
+      point = draw_point(edit rng, [
+        tab.bounding_box(if step % 2 == 0 { "Pause" } else { "Keep climbing" }),
+      ])
+      tap_at(tab, point, rng.below(2) == 0)
+      before = (step, tab.is_visible("Paused"), settings(tab), counts(tab))
+      expect before.1 == (step % 2 == 0)
+      tap_at(tab, point, rng.below(2) == 0)
+      expect (step, tab.is_visible("Paused"), settings(tab), counts(tab)) == before
+      wait(500ms)
+    }
+  }
+}
+
+test "quick taps all count, on a button that stays or on the one beside it" {
+  set_time_limit(120s)
+  tab = start_on_phone()
+  is_crowded = each(true, false)
+  for place in [".chips", ".rows"] {
+    for strain in ["seafoam", "seafoam", "brimstone"] {
+      tap_at(tab, middle_of(tab, css("{place} .strain-{strain}")), is_crowded)
+    }
+
+    tab.press("p")
+  }
+
+  expect settings(tab) == "six all none none none none"
 }
