@@ -21,7 +21,7 @@ On any keyboard, WASD are the keys in their QWERTY places, and they only steer. 
 
 A pause changes nothing about the climb. A key or a finger that's held through it still counts, and so does Shift or a steering key that goes down during it. A new climb starts with nothing held. The page can't tell what's let go while you're in another window or tab, in the browser's right-click menu, or holding Command on a Mac. So it counts those keys and fingers as let go, and you press them again.
 
-A finger presses only what it went down on, and at most once. One that was down before a card or the pause opened presses nothing when it lifts, so a climb's result stays until you choose to leave it. A tap on any button counts once, wherever other fingers rest. A finger that lifts more than 20 pixels from where it went down, or that scrolls or pinches, hasn't tapped.
+A finger presses only what it went down on, and at most once. One that was down before a card or the pause opened presses nothing when it lifts, so a climb's result stays until you choose to leave it. A tap on any button counts once, wherever other fingers rest. A finger that lifts more than 20 pixels from where it went down, or that scrolls or pinches, hasn't tapped. The second half of a double tap, within half a second and 40 pixels of the first, presses nothing that has taken the first one's place, though it can still steer, wave or grip. Quick taps on a button that stays all count.
 
 You can zoom the cards and the pause. Whenever the page is zoomed in, a pinch works anywhere on it, even during a climb, which goes on meanwhile. Once it's zoomed out, fingers on the game only play it.
 

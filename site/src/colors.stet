@@ -1,5 +1,6 @@
 // The six colors, with how much there is of each and how much is spared. A press spares more.
 import icons { Icon }
+import ./fingers
 import ./game
 import ./keyboard
 import ./rules/verdict { points_per_portion, portions_for_a_color }
@@ -35,7 +36,7 @@ view Chip(strain: Strain) {
     class="plain strain-{strain.name}"
     aria-label="{strain.label}, {@portions} {unit_for(@portions)}, spare {@spared.label}"
     tabindex="-1"
-    on.pointerdown={if event.button == 0 { game.spare(strain) }}
+    on.pointerdown={if fingers.presses(event) { game.spare(strain) }}
     on.click={if event.click_count == 0 { game.spare(strain) }}
   >
     <span class="initials">{strain.label.first_bytes(2)}</span>

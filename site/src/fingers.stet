@@ -8,12 +8,19 @@ import ./rules/vector { Vector }
 // A tap ends within this many of the screen's pixels of where it began.
 const tap_slack = 20.0
 
+// The second half of a double tap begins within this time, and this many pixels, of the first.
+const double_tap_time = 500ms
+const double_tap_slack = 40.0
+
 // A finger as it went down, at `start` on the screen and `place` in the page, over `covered`.
 data Finger { start: Vector, place: Vector, covered: Element, zoom: F64? }
 
 // The fingers that may yet press something, by their touches' ids.
 var fingers = Map<Int, Finger>()
 var last_touched: Element? = none
+
+// The finger that last tapped, and when it lifted.
+var last_tap: (Finger, MonotonicTime)? = none
 
 // Whether the latest finger to go down joined others. Then the browser makes no click for any.
 var is_multitouch = false
@@ -54,12 +61,28 @@ fn Finger.is_tap(self, end: Touch) -> Bool {
   (on_screen(end) - @start).length() <= tap_slack and zoom() == @zoom and @is_on_same_thing()
 }
 
+// Whether a finger that goes down now is the rest of a double tap, on something that has taken the
+// place of what the first half pressed.
+fn is_stray_repeat(place: Vector) -> Bool {
+  (first, lifted) = @last_tap else return false
+  Clock.monotonic() - lifted < double_tap_time
+    and (place - first.place).length() <= double_tap_slack
+    and not first.is_on_same_thing()
+}
+
+// Whether a pointer that goes down presses a button that doesn't wait for a click.
+pub fn presses(event: PointerEvent) -> Bool {
+  event.button == 0
+    and not (event.touch and is_stray_repeat(Vector(event.client_x, event.client_y)))
+}
+
 fn put_down(event: TouchEvent) {
   @is_multitouch = event.touches.size > 1
   for touch in event.changed_touches {
     @fingers.retain((id, _) => id != touch.identifier)
     @last_touched = touch.target.as<Element>()
     place = Vector(touch.client_x, touch.client_y)
+    if is_stray_repeat(place) { continue }
     covered = thing_at(place) else continue
     @fingers[touch.identifier] = Finger { start: on_screen(touch), place, covered, zoom: zoom() }
   }
@@ -67,9 +90,13 @@ fn put_down(event: TouchEvent) {
 
 fn lift(event: TouchEvent) {
   for touch in event.changed_touches {
-    is_tap = @fingers.swap_remove(touch.identifier) is some(finger) and finger.is_tap(touch)
-    if @is_multitouch or not is_tap { prevent_click(event) }
-    if @is_multitouch and is_tap { click(touch) }
+    if @is_multitouch { prevent_click(event) }
+    if @fingers.swap_remove(touch.identifier) is some(finger) and finger.is_tap(touch) {
+      @last_tap = (finger, Clock.monotonic())
+      if @is_multitouch { click(touch) }
+    } else {
+      prevent_click(event)
+    }
   }
 }
 

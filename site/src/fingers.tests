@@ -239,3 +239,17 @@ test "quick taps all count, on a button that stays or on the one beside it" {
 
   expect settings(tab) == "six all none none none none"
 }
+
+test "a double tap on Keep climbing takes no meal, though Eat is under it" {
+  set_time_limit(120s)
+  tab = start_dancing()
+  eat = tab.bounding_box("Eat")
+  tab.press("p")
+  button = tab.bounding_box("Keep climbing")
+  point = (eat.x + 10.0, button.y + button.height / 2.0)
+  for _ in 0..2 { tap_at(tab, point, false) }
+  expect (tab.is_visible("Paused"), energy(tab)) == (false, 30.0)
+  wait(500ms)
+  tap_at(tab, point, false)
+  expect energy(tab) == 38.0
+}

@@ -1,6 +1,7 @@
 // The controls on the screen. They also name the keys, and light up with them.
 import icons { Icon }
 import ./controls
+import ./fingers
 import ./game
 import ./keyboard { Control }
 
@@ -17,7 +18,7 @@ pub view Pad() {
       aria-label="Eat"
       tabindex="-1"
       disabled={@meal == 0}
-      on.pointerdown={if event.button == 0 { game.eat() }}
+      on.pointerdown={if fingers.presses(event) { game.eat() }}
       on.click={if event.click_count == 0 { game.eat() }}
     >
       if @meal == 0 { "Eat" } else { "Eat {@meal}" }
