@@ -1,7 +1,8 @@
 import test_tabs { BrowserTab, becomes_true, css, open_blank_tab, open_tab, wait }
 import ./pictures { Picture, read_png }
 import ./playing {
-  energy, hold, meters, portions, start_climbing, start_on_first_ledge, start_on_phone,
+  energy, hold, meters, open_on_phone, portions, start_climbing, start_on_first_ledge,
+  start_on_phone,
 }
 import ./rules/climb { Climb, careful_intent, play }
 import ./rules/climber { Intent }
@@ -93,6 +94,36 @@ fn pixels_like(
   }
 
   count
+}
+
+// Neither the card nor anything in it is cut off at the sides, and it doesn't scroll sideways.
+fn expect_fit(tab: BrowserTab, card: Str, windows: [(Int, Int)]) {
+  for (width, height) in windows {
+    tab.resize(width, height)
+    box = tab.bounding_box(css(card))
+    fits = 0.0 <= box.x
+      and box.x + box.width <= F64(width)
+      and tab.bounding_boxes(css("{card} *"))
+        .all(part => box.x <= part.x and part.x + part.width <= box.x + box.width)
+    expect (width, height, fits, tab.overflows_horizontally(css(card)))
+      == (width, height, true, false)
+  }
+}
+
+fn expect_name_and_start_in_sight(tab: BrowserTab, width: Int, height: Int) {
+  card = tab.bounding_box(css(".story"))
+  (name, start) = (tab.bounding_box(css("h1")), tab.bounding_box("Start climbing"))
+  edges = [
+    0.0, card.y, name.y, name.y + name.height, start.y, start.y + start.height,
+    card.y + card.height, F64(height),
+  ]
+  expect (width, height, edges) == (width, height, edges.sorted_by(edge => edge.to_int_clamped()))
+}
+
+test "a small phone opens with the game's name and Start climbing in sight" {
+  (width, height) = each((320, 450), (568, 250), (375, 550))
+  tab = open_on_phone(width, height)
+  expect_name_and_start_in_sight(tab, width, height)
 }
 
 test "the button that starts a climb isn't cut off on a phone" {
@@ -187,6 +218,7 @@ test "the same careful climb scores 194 if the crab is left to eat by itself" {
     "Colors with 6 or more 3 × 20 60",
   ]
   expect tab.texts(css(".total")) == ["194 points"]
+  expect_fit(tab, ".story", [(640, 600), (620, 600), (600, 560), (700, 600)])
 }
 
 test "lifting the finger that steered to the summit leaves the result, and its portrait" {
