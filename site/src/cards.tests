@@ -1,3 +1,4 @@
+import random
 import test_tabs { BrowserTab, becomes_true, css, open_blank_tab, open_tab, wait }
 import ./pictures { Picture, read_png }
 import ./playing {
@@ -96,14 +97,27 @@ fn pixels_like(
   count
 }
 
+// Windows of at least 320 by 450 or 568 by 250. A card is narrowest just after a change of layout,
+// as when a window gets wider than it's tall, so these have both sides of each. The rest are drawn.
+fn windows() -> List<(Int, Int)> {
+  var sizes = List<(Int, Int)>(), rng = random.new(1)
+  for width in [320, 450, 451, 522, 568, 600, 601, 800, 801] {
+    for height in [250, 450, 520, 521, 800] { sizes.push((width, height)) }
+  }
+
+  for _ in 0..15 { sizes.push((320 + rng.below(800), 250 + rng.below(600))) }
+  sizes.filter(((width, height)) => width >= 568 or height >= 450)
+}
+
 // Neither the card nor anything in it is cut off at the sides, and it doesn't scroll sideways.
-fn expect_fit(tab: BrowserTab, card: Str, windows: [(Int, Int)]) {
-  for (width, height) in windows {
+fn expect_fit(tab: BrowserTab, card: Str, sizes: [(Int, Int)]) {
+  for (width, height) in sizes {
     tab.resize(width, height)
     box = tab.bounding_box(css(card))
     fits = 0.0 <= box.x
       and box.x + box.width <= F64(width)
       and tab.bounding_boxes(css("{card} *"))
+        .filter(part => part.height > 0.0)  // A dialog holds the window's empty list of toasts.
         .all(part => box.x <= part.x and part.x + part.width <= box.x + box.width)
     expect (width, height, fits, tab.overflows_horizontally(css(card)))
       == (width, height, true, false)
@@ -124,6 +138,29 @@ test "a small phone opens with the game's name and Start climbing in sight" {
   (width, height) = each((320, 450), (568, 250), (375, 550))
   tab = open_on_phone(width, height)
   expect_name_and_start_in_sight(tab, width, height)
+}
+
+test "in any window, the title's card opens with the name and Start climbing in sight, and fits" {
+  set_time_limit(8m)
+  tab = if each(false, true) { open_on_phone(320, 450) } else { open_tab("/") }
+  for (width, height) in windows() {
+    tab.resize(width, height)
+    tab.reload()
+    expect_name_and_start_in_sight(tab, width, height)
+    expect_fit(tab, ".story", [(width, height)])
+  }
+}
+
+test "in any window, the pause and a lost climb's card fit, even with the longest chimney's name" {
+  set_time_limit(8m)
+  tab = arrive_at("/?chimney=-9000000000000000000")
+  tab.click("Start climbing")
+  tab.press("p")
+  expect_fit(tab, "dialog", windows())
+  tab.press("p")
+  tab.resize(320, 320)
+  run_out_of_steam(tab)
+  expect_fit(tab, ".story", windows())
 }
 
 test "the button that starts a climb isn't cut off on a phone" {
@@ -219,6 +256,7 @@ test "the same careful climb scores 194 if the crab is left to eat by itself" {
   ]
   expect tab.texts(css(".total")) == ["194 points"]
   expect_fit(tab, ".story", [(640, 600), (620, 600), (600, 560), (700, 600)])
+  expect_fit(tab, ".story", windows())
 }
 
 test "lifting the finger that steered to the summit leaves the result, and its portrait" {
