@@ -4,6 +4,7 @@
   left: 4vw;
   translate: 0 -50%;
   display: grid;
+  grid-template-columns: minmax(0, 1fr);
   gap: 1.1rem;
   width: min(27rem, 44vw);
   font-size: 1rem;
@@ -13,7 +14,11 @@
   outline: none;
 }
 
-.story > * { margin: 0 }
+.story > *, .about p { margin: 0 }
+
+/* The name and the button stay in sight, and what's between them scrolls. */
+.title { grid-template-rows: auto minmax(0, 1fr) auto }
+.about { display: grid; gap: inherit; overflow-y: auto }
 
 h1, h2 { color: #fff6e4; font-family: var(--font-heading); font-weight: 600; line-height: 1.05 }
 h1 { font-size: 3.9rem }
@@ -34,14 +39,15 @@ button { min-height: 2.75rem; font-size: 1rem }
 .absent { opacity: 0.55 }
 .total { padding-top: 0.4rem; border-top: 1px solid #2a3c52; color: #ffde3c; font: 600 2em / 1.1 var(--font-heading); text-align: right }
 
-footer { display: flex; gap: 0.5rem }
+footer { display: flex; flex-wrap: wrap; gap: 0.5rem }
 footer button { flex: 1 }
 
 @media (orientation: portrait) {
   .story { inset: auto 0.75rem 0.75rem; translate: none; width: auto; max-width: 30rem; max-height: 58%; margin-inline: auto }
 }
 
-@media (max-width: 600px), (max-height: 520px) {
+/* Beside the crab, the card is narrow in a window of up to 800 pixels. */
+@media (max-width: 600px), (max-height: 520px), (orientation: landscape) and (max-width: 800px) {
   .story { gap: 0.65rem; padding: 1.1rem; font-size: 0.875rem }
   .instructions { gap: 0.15rem; line-height: 1.25 }
   .tally { gap: 0 }

@@ -11,12 +11,14 @@ import ./rules/verdict { Verdict }
 import ./rules/water { Strain }
 
 pub view Title() {
-  <section class="panel story">
+  <section class="panel story title">
     <h1>"Dancing " <small>"at the"</small> " Vent"</h1>
-    <p>
-      "You're a yeti crab, and your dinner grows on your arms. Climb the chimney, and show off your colors at the top."
-    </p>
-    <Instructions/>
+    <div class="about">
+      <p>
+        "You're a yeti crab, and your dinner grows on your arms. Climb the chimney, and show off your colors at the top."
+      </p>
+      <Instructions/>
+    </div>
     <button class="primary" autofocus on.click={game.play()}>"Start climbing"</button>
   </section>
 }

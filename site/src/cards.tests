@@ -119,7 +119,7 @@ fn expect_fit(tab: BrowserTab, card: Str, sizes: [(Int, Int)]) {
       and tab.bounding_boxes(css("{card} *"))
         .filter(part => part.height > 0.0)  // A dialog holds the window's empty list of toasts.
         .all(part => box.x <= part.x and part.x + part.width <= box.x + box.width)
-    expect (width, height, fits, tab.overflows_horizontally(css(card)))
+    expect (width, height, fits, tab.overflows_horizontally(css("{card}, .about")))
       == (width, height, true, false)
   }
 }
