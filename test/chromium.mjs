@@ -62,10 +62,7 @@ export async function onPhone({ width, height, flags = [] }, steps) {
     const { sessionId } = await send("Target.attachToTarget", { targetId, flatten: true })
     const tab = new Tab((method, params) => send(method, params, sessionId))
     await tab.send("Emulation.setTouchEmulationEnabled", { enabled: true, maxTouchPoints: 5 })
-    await tab.send("Emulation.setDeviceMetricsOverride", {
-      width, height, deviceScaleFactor: 1, mobile: true,
-    })
-
+    await tab.resize(width, height)
     await tab.send("Page.navigate", { url: `http://127.0.0.1:${server.address().port}/?chimney=1` })
     await until("the page is drawn", () => tab.run(() => {
       return document.querySelector("canvas")?.width == innerWidth
@@ -107,6 +104,14 @@ class Tab {
 
   async frames(count) {
     for (let i = 0; i < count; i++) await this.run(() => new Promise(requestAnimationFrame))
+  }
+
+  async resize(width, height) {
+    await this.send("Emulation.setDeviceMetricsOverride", {
+      width, height, deviceScaleFactor: 1, mobile: true,
+    })
+
+    await this.frames(2)
   }
 
   // Where an element is on the screen, however the page is zoomed.

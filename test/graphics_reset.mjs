@@ -28,10 +28,14 @@ function shareChanged(before, after) {
 
 function gauges(tab) { return tab.run(() => document.querySelector(".overlay").innerText) }
 
+// A canvas of the script's own tells when it's over, and shows that the crash does wipe canvases.
 async function resetGraphics(tab) {
   await tab.run(() => {
     window.isRestored = false
-    document.querySelector("canvas").oncontextrestored = () => { window.isRestored = true }
+    window.witness = document.createElement("canvas")
+    witness.oncontextrestored = () => { window.isRestored = true }
+    witness.getContext("2d").fillRect(0, 0, 9, 9)
+    return createImageBitmap(witness).then(() => {})
   })
 
   await tab.send("Browser.crashGpuProcess")
@@ -66,3 +70,28 @@ await onPhone({ width: 320, height: 450, flags }, async tab => {
   await pauseAtStart(tab)
   await expectScene(tab, start, "the scene after Start over is as it was")
 })
+
+// Whatever the page keeps between frames, a reset mustn't change what it then shows. That holds for
+// what's out of sight at the time, for a second reset, and where the page's own canvas is off the
+// GPU, and so hears of none.
+for (const isOffGpu of [false, true]) {
+  await onPhone({ width: 320, height: 700, flags }, async tab => {
+    await tab.startClimbing()
+    await tab.pause()
+    await pauseAtStart(tab)
+    if (isOffGpu) {
+      for (let i = 0; i < 5; i++) {
+        await tab.run(() => { document.querySelector("canvas").getContext("2d").getImageData(0, 0, 1, 1) })
+      }
+    }
+
+    await tab.resize(320, 720)
+    const scene = await pixels(tab)
+    for (const height of [250, 720]) {
+      await tab.resize(320, height)
+      await resetGraphics(tab)
+      await tab.resize(320, 720)
+      await expectScene(tab, scene, `the scene is back after a reset in a window ${height} high`)
+    }
+  })
+}
