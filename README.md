@@ -37,6 +37,8 @@ The crab's own meals leave what's spared too. So with only spared food it stays 
 
 No card is cut off at its sides or scrolls sideways, in any window of at least 320 by 450 or 568 by 250. The game's name and Start climbing always show on the title's card, and what's between them scrolls if it must.
 
+If the browser resets its graphics, the whole scene comes back once it has recovered, and the climb is as it was.
+
 An address that ends in `?chimney=7` opens on the same chimney for everyone, and one with no chimney picks one at random. New chimney and Retry put their chimney in the address, and add no step to Back. If the address names a chimney, it's the one on the screen.
 
 ## The rules that it keeps

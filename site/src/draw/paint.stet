@@ -88,6 +88,16 @@ pub fn Bitmap.copy_to(self, canvas: HTMLCanvasElement) {
   resize(canvas, @width, @height)
   pen = canvas.get_context("2d") else return
   pen.put_image_data(ImageData(Uint8ClampedArray(@bytes), @width), 0, 0)
+  pen.line_width = picture_mark
+}
+
+// When the browser resets its graphics, it wipes a canvas and its pen's settings alike. So a
+// setting can mark a canvas that still has its picture, however long ago anything looked at it.
+const picture_mark = 2.0
+
+// Whether a canvas still has what `Bitmap.copy_to` put there.
+pub fn has_picture(canvas: HTMLCanvasElement) -> Bool {
+  canvas.get_context("2d")?.line_width == picture_mark
 }
 
 // Setting a canvas's size is slow even when that doesn't change it.

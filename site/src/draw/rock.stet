@@ -1,4 +1,5 @@
-// The chimney's face. It's painted in strips, each when it first comes into view.
+// The chimney's face. It's painted in strips, each when it first comes into view, and again if the
+// browser wipes it.
 import browser
 import ../rules/chimney { summit }
 import ../rules/noise { hills, lumps, ramp }
@@ -30,7 +31,8 @@ pub fn Rock.draw(edit self, pen: Pen, camera: Camera) {
   for i in 0..strip_count {
     y = bottom + i * strip_height
     if not camera.shows_height(F64(y), F64(strip_height)) { continue }
-    if not @strips.has(y) { @strips[y] = paint_strip(y) }
+    is_ready = @strips.get(y) is some(strip) and paint.has_picture(strip)
+    if not is_ready { @strips[y] = paint_strip(y) }
     pen.draw_image(@strips[y], -strip_width / 2, y)
   }
 }
