@@ -22,7 +22,7 @@ test "a crab with no energy and only spared food hasn't lost, and is told to spa
   expect (energy(tab), counts(tab)) == (0.0, "48! 13! 0 0 0 0") and tab.is_disabled("Eat")
   tab.press("e")
   expect (energy(tab), counts(tab)) == (0.0, "48! 13! 0 0 0 0")
-  expect tab.texts(css(".advice")) == ["Too weak to climb, wave or grip. Spare less, and eat!"]
+  expect tab.texts(css(".advice")) == ["Too weak to climb, wave or grip. Pause, and spare less!"]
 
   tab.press("2")
   tab.press("e")

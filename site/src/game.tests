@@ -229,6 +229,8 @@ test "a crab with no energy leaves spared food, and food that's freed in a pause
   tab = start_dancing()
   for key in ["1", "1", "2", "2"] { tab.press(key) }
   wait(25s)
+  expect (energy(tab), counts(tab)) == (0.0, "48! 13! 0 0 0 0")
+  expect tab.texts(css(".advice")) == ["Too weak to climb, wave or grip. Pause, and spare less!"]
   for key in ["p", "2"] { tab.press(key) }
   wait(1s)
   expect (energy(tab), counts(tab)) == (0.0, "48! 13! 0 0 0 0")
