@@ -29,7 +29,7 @@ The plume carries sulfur, then iron, then methane. Each feeds one color in mild 
 
 You can spare none, six or all of each color, during a climb or a pause. Each press goes to the next of these. The keys in the places of QWERTY's 1 to 6 are for Seafoam, Brimstone, Blush, Rust, Lagoon and Orchid, and with Ctrl, Alt or Command they're the browser's. The page opens with none spared, and your choices last from one climb to the next. Sparing changes neither growth, scorching nor scoring, and neighbors spare nothing.
 
-A portion is edible if its color is set to none, or is set to six and the arms have more than six of it. A meal is eight portions, unless the edible ones run out or the energy gets to 100. It takes them one at a time, each the outermost edible portion of the fullest patch that has one, and the rest close up. Spared portions count toward fullness. Ties go to the left arm, and then to the patch nearer the shoulder. The chart puts a dot on each portion that a meal would take now, and a color's count gets a tick at six. A crab with no energy and only spared food hasn't lost, and is advised to spare less.
+A portion is edible if its color is set to none, or is set to six and the arms have more than six of it. A meal is eight portions, unless the edible ones run out or the energy gets to 100. It takes them one at a time, each the outermost edible portion of the fullest patch that has one, and the rest close up. Spared portions count toward fullness. Ties go to the left arm, and then to the patch nearer the shoulder. The chart puts a dot on each portion that a meal would take now, and a color's count gets a tick at six. A crab with no energy and only spared food hasn't lost, and is advised to pause and spare less.
 
 When its energy gets to 0 and it has edible food, the crab has a meal by itself. It eats right then, however slow the frames are, so it goes on climbing, waving and gripping. That meal takes the same portions as Eat would, and looks and sounds the same. The crab never eats by itself while it has energy, during a pause, or once the climb has ended, even if its energy runs out just as it gets to the summit or overheats. No advice asks you to eat while there's edible food.
 

@@ -6,7 +6,7 @@ import ./sparing { Sparing }
 pub table Advice | is_urgent: Bool | words: Str {
   falling        | true            | "Whoops! The waving tipped you off."
   overheating    | true            | "Your body is overheating. Get away from the plume!"
-  spent_sparing  | true            | "Too weak to climb, wave or grip. Spare less, and eat!"
+  spent_sparing  | true            | "Too weak to climb, wave or grip. Pause, and spare less!"
   tipping        | true            | "You're tipping! Grip, or stop waving."
   scorching      | true            | "Your hair is scorching. Keep it out of the black smoke."
   hungry_sparing | true            | "You're running low, and all your food is spared. Spare less!"
