@@ -4,8 +4,8 @@ A game on a 2D canvas. You're a yeti crab, whose food is the bacteria on its own
 
 It's written in Stet, whose pages are experimental, and has been tried only in Chromium.
 
-    stet run --watch    # serves the page, and prints its address
-    stet test           # needs Node 22.15 or later, and Chromium
+    stet run --watch       # serves the page, and prints its address
+    stet test --scripts    # needs Node 22.15 or later, and Chromium
     stet prove
 
 | To | Keys | Pointer or fingers |
@@ -41,6 +41,13 @@ If the browser resets its graphics, the whole scene comes back once it has recov
 
 An address that ends in `?chimney=7` opens on the same chimney for everyone, and one with no chimney picks one at random. New chimney and Retry put their chimney in the address, and add no step to Back. If the address names a chimney, it's the one on the screen.
 
+## Limits
+
+- A window that's smaller than 320 by 450 or 568 by 250 can lose the pad.
+- Forced colors, as in Windows' contrast themes, blank the Arms chart and the bars.
+- The notice that nothing could be saved covers a phone's pad until it's dismissed.
+- If a finger scrolls or pinches the page and stays down, the browser keeps new fingers from the pad, the sea and the Arms panel until all have lifted. The other buttons still take taps.
+
 ## The rules that it keeps
 
 A climb moves on in steps of at most 25 milliseconds. Each proof is about one step or one meal.
@@ -73,9 +80,9 @@ A climb moves on in steps of at most 25 milliseconds. Each proof is about one st
 
 The proofs say nothing of a step or a meal that stops with an error. Indexes and overflows that the compiler can't rule out are checked at run time.
 
-These are only tested, for all of the rules: how fast any crab uses up its energy, and so when it runs out; what a crab with no energy can do; the player's walking, falling, balance and body heat; that nothing grows or is eaten in a pause; cutting frames into steps; and the controls, the address, the advice, the sounds and what the page shows.
+These are only tested, for all of the rules: how fast any crab uses up its energy, and so when it runs out; what a crab with no energy can do; the player's walking, falling, balance and body heat; that nothing grows or is eaten in a pause; cutting frames into steps; and the controls, what a finger presses, zooming, the address, the advice, the sounds and what the page shows.
 
-Four page tests play to the summit with the keys, and one of them looks inside the saved portrait. Others compare the canvas's pixels with the water, the mats, the crumbs and the player's hair, and look for the crab under the advice in each frame of a short climb, in six phone windows. The keys are tested on eight keyboard layouts, and the panels in phone windows down to 320 by 450 and 568 by 250. A test hears which tones are asked for, but none listens to the browser's own sound, or looks at the other sparks or the neighbors' hair on the canvas. What a screen reader gets is read back, but no real one was tried. The keys that Windows and a Mac fail to report are tested only with made-up events.
+Five page tests play to the summit. One of them ends with a finger on the stick, and one looks inside the saved portrait. Others compare the canvas's pixels with the water, the mats, the crumbs and the player's hair, and look for the crab under the advice in each frame of a short climb, in six phone windows. The keys are tested on eight keyboard layouts, and the panels in phone windows down to 320 by 450 and 568 by 250. Each card is tried in some fifty windows, and fingers at drawn places, but only with Chromium's emulated touch and on no real phone. Two scripts in test/ drive the built page in Chromium: one pinches it, and one crashes the GPU process and compares the pictures. A test hears which tones are asked for, but none listens to the browser's own sound, or looks at the other sparks or the neighbors' hair on the canvas. What a screen reader gets is read back, but no real one was tried. The keys that Windows and a Mac fail to report are tested only with made-up events.
 
 ## What the brief left open
 
@@ -93,6 +100,6 @@ Four page tests play to the summit with the keys, and one of them looks inside t
 
 ## The code
 
-site/src/rules/ has the rules and their claims, with no vars or views. site/src/draw/ paints the canvas. In site/src/, game.stet and controls.stet hold the state, keyboard.stet says what each key does, app.stet hears the keys at the window, and the rest are the views, the sound and the portrait. proofs/found/ has the proofs that took a long search, which `stet prove` saves by itself.
+site/src/rules/ has the rules and their claims, with no vars or views. site/src/draw/ paints the canvas. In site/src/, game.stet and controls.stet hold the state, keyboard.stet says what each key does, fingers.stet decides what a tap presses, app.stet hears the keys at the window, and the rest are the views, the sound and the portrait. proofs/found/ has the proofs that took a long search, which `stet prove` saves by itself.
 
 The page uses Stet's look, icons, dialog, tooltips, toasts and shortcuts. The keys that are held don't go through shortcuts, which hears only presses, and nor do 1 to 6, which go by their places alone. The score and the pause's colors are short lists in a fixed order, with nothing to sort, search or select, so they leave out extra/data_table.

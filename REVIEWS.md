@@ -1,5 +1,7 @@
 # Reviews
 
+The bugs in both reviews below have been fixed, and the owner has settled their questions, as README.md now says.
+
 ## 2027-01-08, at 00b521a
 
 I read the rules, their claims and the page's code, and played in Chromium with emulated touch, both in page tests and in real time. No real phone was tried.
