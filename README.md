@@ -23,7 +23,7 @@ A pause changes nothing about the climb. A key or a finger that's held through i
 
 A finger presses only what it went down on, and at most once. One that was down before a card or the pause opened presses nothing when it lifts, so a climb's result stays until you choose to leave it. A tap on any button counts once, wherever other fingers rest. A finger that lifts more than 20 pixels from where it went down, or that scrolls or pinches, hasn't tapped. The second half of a double tap, within half a second and 40 pixels of the first, presses nothing that has taken the first one's place, though it can still steer, wave or grip. Quick taps on a button that stays all count.
 
-You can zoom the cards and the pause. Whenever the page is zoomed in, a pinch works anywhere on it, even during a climb, which goes on meanwhile. Once it's zoomed out, fingers on the game only play it.
+You can zoom the cards and the pause. Whenever the page is zoomed in, a pinch works anywhere on it, even during a climb, which goes on meanwhile. A pinching finger that lands on Eat, or on a color in the Arms panel, presses it. Once it's zoomed out, fingers on the game only play it.
 
 The plume carries sulfur, then iron, then methane. Each feeds one color in mild water (8 to 21°C) and another in hot water (22 to 39°C), and the black smoke scorches. At the summit a portion scores 2, or 3 if it's a hot one, and each color with six portions or more adds 20.
 
