@@ -7,6 +7,7 @@ import ./rules/climb { Climb, play }
 import ./rules/climber { Intent }
 import ./rules/farm { Bite }
 import ./rules/sparing { Sparing, spare }
+import ./rules/water { Strain }
 
 with test_tabs
 
@@ -26,6 +27,12 @@ fn color_at(tab: BrowserTab, climb: Climb, spot: Vector) -> TestColor {
   camera = Camera.following(climb.player.crab.pose.feet, Vector(1280.0, 800.0), 800.0)
   offset = (spot - camera.center) * camera.scale
   tab.color_at(css("canvas"), 640.0 + offset.x, 400.0 - offset.y)
+}
+
+// Whether a pixel has the color of Seafoam or of Brimstone, which are all that a first dance grows.
+fn has_color_of(pixel: TestColor, strain: Strain) -> Bool {
+  TestColor { r, g, b, .. } = pixel
+  g > 200 and if strain == :seafoam { r < 110 and b > 160 } else { r > 230 and b < 90 }
 }
 
 test "the page opens on a glowing vent in blue water" {
@@ -71,10 +78,7 @@ test "each patch is drawn in the colors that grew on it, and each neighbor where
       turn => crab.pose.patch_spot(i) + Vector.toward(F64(turn) * 2.4) * (6.0 + F64(turn) / 9.0),
     )
     for strain in patch.portions {
-      expect spiral.any(spot => {
-        TestColor { r, g, b, .. } = color_at(tab, climb, spot)
-        g > 200 and if strain == :seafoam { r < 110 and b > 160 } else { r > 230 and b < 90 }
-      })
+      expect spiral.any(spot => has_color_of(color_at(tab, climb, spot), strain))
     }
   }
 
@@ -102,8 +106,7 @@ test "the crumbs have the color that was eaten, and not that of the spared tips 
   play(edit climb, Intent {}, 500ms)
   for start in starts {
     crumb = start.mixed(climb.player.crab.pose.body(), 25.0 / 49.0)
-    TestColor { r, g, b, .. } = color_at(tab, climb, crumb)
-    expect r < 110 and g > 200 and b > 160
+    expect has_color_of(color_at(tab, climb, crumb), :seafoam)
   }
 }
 
@@ -126,9 +129,7 @@ test "the crab's own meal has crumbs in the colors that it ate" {
     if meal.any(other => other.patch == bite.patch and other.place > bite.place) { continue }
     start = ahead.player.crab.pose.patch_spot(bite.patch)
     crumb = start.mixed(climb.player.crab.pose.body(), age * age)
-    TestColor { r, g, b, .. } = color_at(tab, climb, crumb)
-    expect g > 200
-      and if bite.strain == :seafoam { r < 110 and b > 160 } else { r > 230 and b < 90 }
+    expect has_color_of(color_at(tab, climb, crumb), bite.strain)
   }
 }
 

@@ -1,9 +1,9 @@
 import random
-import test_tabs { BrowserTab, becomes_true, css, open_blank_tab, open_tab, wait }
+import test_tabs { BrowserTab, becomes_true, css, open_tab, wait }
 import ./pictures { Picture, read_png }
 import ./playing {
-  energy, hold, meters, open_on_phone, portions, start_climbing, start_on_first_ledge,
-  start_on_phone,
+  energy, hold, meters, open_on_phone, portions, run_out_of_steam, shrink, slow_tab, start_climbing,
+  start_on_first_ledge, start_on_phone, tap_with,
 }
 import ./rules/climb { Climb, careful_intent, play }
 import ./rules/climber { Intent }
@@ -35,7 +35,7 @@ fn climb_to_summit(
 ) -> Climb {
   var climb = Climb(1), held = List<Text>()
   play(edit climb, Intent {}, 500ms)
-  tab.resize(320, 320)  // A small canvas is quicker to draw.
+  shrink(tab)
   while climb.outcome is none {
     if presses_eat and climb.player.crab.farm.energy < 5 {
       _ = climb.eat(sparing)
@@ -158,7 +158,7 @@ test "in any window, the pause and a lost climb's card fit, even with the longes
   tab.press("p")
   expect_fit(tab, "dialog", windows())
   tab.press("p")
-  tab.resize(320, 320)
+  shrink(tab)
   run_out_of_steam(tab)
   expect_fit(tab, ".story", windows())
 }
@@ -271,15 +271,15 @@ test "lifting the finger that steered to the summit leaves the result, and its p
 
   // A second finger's tap saves one too.
   tab.finger_down(css("canvas"), 50.0, 50.0)
-  tab.finger_down("Save a portrait", 20.0, 20.0, finger: 2)
-  for finger in [2, 1] { tab.finger_up(finger: finger) }
+  tap_with(tab, 2, "Save a portrait")
+  tab.finger_up()
   expect becomes_true(10s, () => tab.downloads().size == 2)
 }
 
 test "a climb that's lost sets no best, whatever grew on the way" {
   set_time_limit(120s)
   tab = start_on_first_ledge()
-  tab.resize(320, 320)
+  shrink(tab)
   hold(tab, ["shift", "space"], 7s)
   expect portions(tab) > 0.0
   hold(tab, ["left"], 1s)
@@ -307,19 +307,19 @@ test "a crab that stays in the smoke overheats, and the next climb starts afresh
 test "a crab that never feeds runs out of steam, on this chimney and on a new one" {
   set_time_limit(120s)
   tab = start_climbing()
-  hold(tab, ["up", "right"], 19s)
-  expect tab.is_visible("Out of steam") and tab.is_visible("You were 7.0 m up, of 15 m.")
+  run_out_of_steam(tab)
+  expect tab.is_visible("You were 7.0 m up, of 15 m.")
 
   tab.click("New chimney")
-  hold(tab, ["up", "right"], 19s)
-  expect tab.is_visible("Out of steam") and tab.attribute(css("a"), "href") != "?chimney=1"
+  run_out_of_steam(tab)
+  expect tab.attribute(css("a"), "href") != "?chimney=1"
 }
 
 test "a click that sends Retry's link elsewhere leaves the result in this tab" {
   set_time_limit(120s)
   tab = start_climbing()
-  tab.resize(320, 320)
-  hold(tab, ["up", "right"], 19s)
+  shrink(tab)
+  run_out_of_steam(tab)
 
   // Command isn't tried, since off a Mac the browser itself follows that click in the same tab.
   for key in ["ctrl", "shift", "alt"] {
@@ -335,17 +335,11 @@ test "a click that sends Retry's link elsewhere leaves the result in this tab" {
 
 // Opens `address`, with one other page behind it.
 fn arrive_at(address: Str) -> BrowserTab {
-  tab = open_blank_tab()
-  tab.set_frame_rate(4)
-  tab.resize(320, 320)
+  tab = slow_tab()
+  shrink(tab)
   tab.visit("/?before")
   tab.visit(address)
   tab
-}
-
-fn run_out_of_steam(tab: BrowserTab) {
-  hold(tab, ["up", "right"], 19s)
-  expect tab.is_visible("Out of steam")
 }
 
 test "New chimney and Retry put their chimney in the address, and add no step to Back" {

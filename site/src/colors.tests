@@ -1,23 +1,17 @@
-import test_tabs { BrowserTab, css, open_blank_tab, wait }
-import ./playing { counts, energy, hold, lit, settings, start_climbing, start_dancing }
+import test_tabs { css, wait }
+import ./playing {
+  chip, counts, energy, go_to_first_ledge, lit, nothing_spared, row, run_out_of_steam, settings,
+  shrink, start_climbing, start_dancing, start_on_phone, tap_with,
+}
 
 with test_tabs
-
-fn chip(strain: Strain) -> Text { css(".chips .strain-{strain.name}") }
-
-fn row(strain: Strain) -> Text { css(".rows .strain-{strain.name}") }
-
-fn tap_with(tab: BrowserTab, finger: Int, target: Str) {
-  tab.finger_down(target, 10.0, 10.0, finger: finger)
-  tab.finger_up(finger: finger)
-}
 
 test "a crab with no energy and only spared food hasn't lost, and is told to spare less" {
   set_time_limit(4m)
   tab = start_dancing()
   for key in ["1", "1", "2", "2"] { tab.press(key) }
   wait(23s)
-  expect tab.texts(css(".chips .strain-brimstone .count")) == ["14"]
+  expect counts(tab) == "48! 14! 0 0 0 0"
   wait(2s)
   expect (energy(tab), counts(tab)) == (0.0, "48! 13! 0 0 0 0") and tab.is_disabled("Eat")
   tab.press("e")
@@ -56,15 +50,8 @@ test "each press of a color in the Arms panel counts once, and starts no wave" {
 
 test "a third finger spares a color, and all six can be read on a small phone" {
   set_time_limit(4m)
-  tab = open_blank_tab()
-  tab.add_touch_screen()
-  tab.set_frame_rate(4)
-  tab.resize(375, 550)
-  tab.visit("/?chimney=1")
-  tab.tap("Start climbing")
-  wait(500ms)
-  hold(tab, ["up"], 2500ms)
-  hold(tab, ["left"], 250ms)
+  tab = start_on_phone(width: 375, height: 550)
+  go_to_first_ledge(tab)
   tab.finger_down("Grip", 30.0, 30.0)
   tab.finger_down("Wave", 30.0, 30.0, finger: 2)
   wait(10s)
@@ -137,16 +124,16 @@ test "colors can be spared in a pause, and stay so through Start over but not a 
   tab.reload()
   tab.press("1")  // There's no climb yet.
   tab.click("Start climbing")
-  expect settings(tab) == "none none none none none none"
+  expect settings(tab) == nothing_spared
 }
 
 test "choices last through Retry and New chimney" {
   set_time_limit(4m)
   tab = start_climbing()
-  tab.resize(320, 320)
+  shrink(tab)
   for key in ["3", "5", "5"] { tab.press(key) }
   for way in ["Retry chimney 1", "New chimney"] {
-    hold(tab, ["up", "right"], 19s)
+    run_out_of_steam(tab)
     tab.press("1")  // The climb is over.
     tab.click(way)
     expect settings(tab) == "none none six none all none"
@@ -222,7 +209,7 @@ test "scrolling the pause's list, or sliding off a row, spares nothing" {
     tab.pointer_up()
   }
 
-  expect settings(tab) == "none none none none none none" and tab.is_visible("Paused")
+  expect settings(tab) == nothing_spared and tab.is_visible("Paused")
 }
 
 test "a double click on Pause doesn't press the row that opens under it" {
@@ -232,5 +219,5 @@ test "a double click on Pause doesn't press the row that opens under it" {
   button = tab.bounding_box("Pause")
   tab.double_click("Pause")
   expect tab.bounding_boxes(css(".rows button")).any(box => box.overlaps(button))
-  expect settings(tab) == "none none none none none none"
+  expect settings(tab) == nothing_spared
 }

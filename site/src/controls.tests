@@ -1,6 +1,6 @@
 import random
 import test_tabs { BrowserTab, TestColor, css, wait }
-import ./playing { hold, lit, meters, settings, shell_x, start_climbing }
+import ./playing { chip, hold, lit, meters, settings, shell_x, start_climbing, tap_with }
 
 with test_tabs
 
@@ -73,8 +73,7 @@ fn Hold.end(self, tab: BrowserTab) {
 fn pause_or_go_on(tab: BrowserTab, way: Str, is_paused: Bool) {
   if way != "finger" { return tab.press(way) }
   if is_paused { wait(500ms) }  // Any sooner, and the page would drop this as a double press.
-  tab.finger_down(if is_paused { "Keep climbing" } else { "Pause" }, 20.0, 20.0, finger: 10)
-  tab.finger_up(finger: 10)
+  tap_with(tab, 10, if is_paused { "Keep climbing" } else { "Pause" })
 }
 
 test "whatever is pressed, let go or paused, and in any order, just what's held counts" {
@@ -165,7 +164,7 @@ test "a finger that's lifted in a pause doesn't press what has opened under it" 
     (css(".stick"), 90.0, 45.0),
     (css("canvas"), 160.0, 250.0),
     (css(".pad [aria-label=Grip]"), 30.0, 10.0),
-    (css(".chips .strain-blush"), 10.0, 20.0),
+    (chip(:blush), 10.0, 20.0),
   )
   tab.finger_down(target, x, y)
   tab.press("p")

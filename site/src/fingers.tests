@@ -1,12 +1,12 @@
 import random
 import test_tabs { BoundingBox, BrowserTab, becomes_true, css, wait }
 import ./playing {
-  counts, energy, hold, lit, meters, open_on_phone, settings, start_dancing, start_on_phone,
+  chip, counts, energy, hold, lit, meters, nothing_spared, open_on_phone, row, run_out_of_steam,
+  settings, start_dancing, start_on_phone, tap_with,
 }
+import ./rules/water { Strain }
 
 with test_tabs
-
-const nothing_spared = "none none none none none none"
 
 // A point in one of `boxes`, away from its rounded corners.
 fn draw_point(edit rng: random.Rng, boxes: [BoundingBox]) -> (F64, F64) {
@@ -24,11 +24,6 @@ fn touch(tab: BrowserTab, point: (F64, F64), finger: Int = 1) {
   front = css(if tab.is_visible("Paused") { "dialog" } else { "main" })
   box = tab.bounding_box(front)
   tab.finger_down(front, point.0 - box.x, point.1 - box.y, finger: finger)
-}
-
-fn tap_with(tab: BrowserTab, finger: Int, target: Str) {
-  tab.finger_down(target, 20.0, 10.0, finger: finger)
-  tab.finger_up(finger: finger)
 }
 
 test "lifting the finger that steered until Out of steam leaves that card" {
@@ -69,7 +64,7 @@ test "a result stays as a finger lifts, whichever of its card's controls has ope
   set_time_limit(4m)
   (width, height) = each((568, 250), (320, 450))
   tab = start_on_phone(width: width, height: height)
-  hold(tab, ["up", "right"], 19s)
+  run_out_of_steam(tab)
   var rng = random.new(1)
   for control in tab.bounding_boxes(css(".story button, .story a")) {
     tab.click("Retry chimney 1")
@@ -93,7 +88,7 @@ test "a second finger pauses and starts over, while the first is on Eat, Grip or
   (resting, spared) = each(
     ("Eat", nothing_spared),
     ("Grip", nothing_spared),
-    (css(".chips .strain-blush"), "none none six none none none"),
+    (chip(:blush), "none none six none none none"),
   )
   touch(tab, middle_of(tab, resting))
   tap_with(tab, 2, "Pause")
@@ -107,9 +102,9 @@ test "a second finger pauses and starts over, while the first is on Eat, Grip or
 // The buttons of a climb and of its pause.
 fn buttons(is_paused: Bool) -> List<Text> {
   if is_paused {
-    ["Keep climbing", "Start over", css(".rows .strain-blush"), css(".rows .strain-orchid")]
+    ["Keep climbing", "Start over", row(:blush), row(:orchid)]
   } else {
-    ["Pause", css(".tools button:last-child"), css(".chips .strain-rust"), "Grip"]
+    ["Pause", css(".tools button:last-child"), chip(:rust), "Grip"]
   }
 }
 
@@ -171,10 +166,10 @@ test "a tap counts beside a finger that has scrolled the pause and stayed down" 
   tab = start_on_phone(width: 320, height: 450)
   tab.press("p")
   top = tab.bounding_box(css(".rows")).y
-  tab.finger_down(css(".rows .strain-blush"), 50.0, 20.0)
-  tab.finger_move(css(".rows .strain-blush"), 50.0, 60.0)
+  tab.finger_down(row(:blush), 50.0, 20.0)
+  tab.finger_move(row(:blush), 50.0, 60.0)
   expect tab.bounding_box(css(".rows")).y > top
-  tap_with(tab, 2, css(".rows .strain-rust"))
+  tap_with(tab, 2, row(:rust))
   tab.finger_up()
   expect settings(tab) == "none none none six none none"
 }
@@ -192,7 +187,7 @@ test "a double tap on Pause only pauses, with another finger on Grip" {
   }
 
   expect (tab.is_visible("Paused"), settings(tab)) == (true, nothing_spared)
-  tap_with(tab, 2, css(".rows .strain-rust"))
+  tap_with(tab, 2, row(:rust))
   expect settings(tab) == "none none none six none none"
 }
 
@@ -229,9 +224,9 @@ test "quick taps all count, on a button that stays or on the one beside it" {
   set_time_limit(120s)
   tab = start_on_phone()
   is_crowded = each(true, false)
-  for place in [".chips", ".rows"] {
-    for strain in ["seafoam", "seafoam", "brimstone"] {
-      tap_at(tab, middle_of(tab, css("{place} .strain-{strain}")), is_crowded)
+  for is_paused in [false, true] {
+    for strain in [Strain.seafoam, :seafoam, :brimstone] {
+      tap_at(tab, middle_of(tab, if is_paused { row(strain) } else { chip(strain) }), is_crowded)
     }
 
     tab.press("p")

@@ -1,6 +1,6 @@
 import test_tabs { css, role, wait }
 import ./playing {
-  balance, counts, energy, hold, lit, meters, portions, start_climbing, start_dancing,
+  balance, counts, energy, hold, lit, meters, portions, shrink, start_climbing, start_dancing,
   start_on_first_ledge,
 }
 
@@ -61,7 +61,7 @@ test "the crab climbs as fast at any usual frame rate, and a stalled page loses 
   set_time_limit(120s)
   (frames_a_second, height) = each((60, 0.8), (30, 0.8), (1, 0.2))
   tab = start_climbing()
-  tab.resize(320, 320)
+  shrink(tab)
   tab.set_frame_rate(frames_a_second)
   wait(500ms)  // A wait ends with a frame, so the next has to end on a whole second.
   hold(tab, ["up"], 2s)
@@ -93,7 +93,7 @@ test "P goes on after a click on the pause's text" {
 test "each press of a pause key counts once, however long it's held and wherever the focus is" {
   set_time_limit(120s)
   tab = start_climbing()
-  tab.resize(320, 320)
+  shrink(tab)
   key = each("p", "escape")
   for is_gripping in [false, true] {
     if is_gripping { tab.key_down("shift") }

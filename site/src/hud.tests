@@ -1,7 +1,7 @@
-import test_tabs { BrowserTab, TestColor, css, open_blank_tab, role, wait }
+import test_tabs { BrowserTab, TestColor, css, role, wait }
 import ./playing {
-  balance, counts, energy, heat, hold, meters, portions, settings, start_climbing, start_dancing,
-  start_on_first_ledge,
+  balance, counts, energy, heat, hold, meters, open_on_phone, portions, settings, start_climbing,
+  start_dancing, start_on_first_ledge,
 }
 
 with test_tabs
@@ -145,13 +145,9 @@ test "the heat rises in the smoke" {
   expect tab.texts(css(".advice")) == ["Your body is overheating. Get away from the plume!"]
 }
 
-// Starts from the title, with the camera where a new player has it.
-fn start_in_window(width: Int, height: Int) -> BrowserTab {
-  tab = open_blank_tab()
-  tab.add_touch_screen()
-  tab.set_frame_rate(4)
-  tab.resize(width, height)
-  tab.visit("/?chimney=1")
+// Lingers on the title, so that the climb starts with the camera where a new player has it.
+fn start_after_title(width: Int, height: Int) -> BrowserTab {
+  tab = open_on_phone(width, height)
   wait(500ms)
   tab.click("Start climbing")
   tab
@@ -172,7 +168,7 @@ fn advice_covers_crab(tab: BrowserTab) -> Bool {
 test "at the start on an upright phone, the advice covers neither the crab nor a panel" {
   set_time_limit(120s)
   (width, height) = each((320, 450), (375, 550), (390, 664))
-  tab = start_in_window(width, height)
+  tab = start_after_title(width, height)
   wait(3s)
   expect not advice_covers_crab(tab)
   advice = tab.bounding_box(css(".advice"))
@@ -184,7 +180,7 @@ test "at the start on an upright phone, the advice covers neither the crab nor a
 
 test "the small print after Heat is no larger than its label, and clear of the percentage" {
   set_time_limit(120s)
-  tab = if each(true, false) { start_in_window(390, 664) } else { start_climbing() }
+  tab = if each(true, false) { start_after_title(390, 664) } else { start_climbing() }
   hold(tab, ["left"], 1250ms)
   wait(2500ms)
   expect heat(tab) >= 10.0  // Both figures now have two digits.
@@ -199,7 +195,7 @@ test "the small print after Heat is no larger than its label, and clear of the p
 test "in no frame does the advice cover the crab, as it walks, climbs, reaches down and falls" {
   set_time_limit(4m)
   (width, height) = each((568, 250), (320, 450), (430, 521), (640, 280), (720, 320), (932, 430))
-  tab = start_in_window(width, height)
+  tab = start_after_title(width, height)
   slot = tab.bounding_box(css(".advice-slot"))
   var has_fallen = false
   for (key, frames, is_reaching) in [

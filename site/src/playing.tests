@@ -3,9 +3,17 @@ import test_tabs { BrowserTab, css, open_blank_tab, wait }
 import ./rules/water { Strain }
 
 // Frames are slow to draw in a test, so this asks for few.
-pub fn start_climbing() -> BrowserTab {
+pub fn slow_tab() -> BrowserTab {
   tab = open_blank_tab()
   tab.set_frame_rate(4)
+  tab
+}
+
+// A small canvas is quicker to draw. This one is too small for the pad, so play it by the keys.
+pub fn shrink(tab: BrowserTab) { tab.resize(320, 320) }
+
+pub fn start_climbing() -> BrowserTab {
+  tab = slow_tab()
   tab.visit("/?chimney=1")
   tab.click("Start climbing")
   wait(500ms)
@@ -13,11 +21,10 @@ pub fn start_climbing() -> BrowserTab {
 }
 
 pub fn open_on_phone(width: Int, height: Int) -> BrowserTab {
-  tab = open_blank_tab()
+  tab = slow_tab()
   tab.add_touch_screen()
   tab.resize(width, height)
   tab.visit("/?chimney=1")
-  tab.set_frame_rate(4)
   tab
 }
 
@@ -32,6 +39,17 @@ pub fn hold(tab: BrowserTab, keys: [Str], time: Duration) {
   for key in keys { tab.key_down(key) }
   wait(time)
   for key in keys { tab.key_up(key) }
+}
+
+pub fn tap_with(tab: BrowserTab, finger: Int, target: Str) {
+  tab.finger_down(target, 20.0, 10.0, finger: finger)
+  tab.finger_up(finger: finger)
+}
+
+// Loses a climb that has just begun, by going up the bare rock without feeding.
+pub fn run_out_of_steam(tab: BrowserTab) {
+  hold(tab, ["up", "right"], 19s)
+  expect tab.is_visible("Out of steam")
 }
 
 // How far across the canvas the player's shell is drawn, while it's on the seabed.
@@ -57,21 +75,29 @@ pub fn portions(tab: BrowserTab) -> F64 { figure(tab, ".arms b") }
 pub fn meters(tab: BrowserTab) -> F64 { figure(tab, ".height b") }
 
 // The crab starts below a ledge. This climbs to it, and sidesteps toward the plume.
-pub fn start_on_first_ledge() -> BrowserTab {
-  tab = start_climbing()
+pub fn go_to_first_ledge(tab: BrowserTab) {
   hold(tab, ["up"], 2500ms)
   hold(tab, ["left"], 250ms)
+}
+
+pub fn start_on_first_ledge() -> BrowserTab {
+  tab = start_climbing()
+  go_to_first_ledge(tab)
   tab
 }
 
 // This grows 15 Seafoam and 7 Brimstone, and leaves Shift and Space down.
 pub fn start_dancing() -> BrowserTab {
   tab = start_on_first_ledge()
-  tab.resize(320, 450)  // A small canvas is quicker to draw.
+  tab.resize(320, 450)  // The smallest upright window that has room for the pad
   for key in ["shift", "space"] { tab.key_down(key) }
   wait(10s)
   tab
 }
+
+// A color's button in the Arms panel, and in the pause's list.
+pub fn chip(strain: Strain) -> Text { css(".chips .strain-{strain.name}") }
+pub fn row(strain: Strain) -> Text { css(".rows .strain-{strain.name}") }
 
 // Each color's count in the Arms panel, with a ! if it's ticked.
 pub fn counts(tab: BrowserTab) -> Text {
@@ -84,6 +110,8 @@ pub fn counts(tab: BrowserTab) -> Text {
 }
 
 pub fn settings(tab: BrowserTab) -> Text { tab.texts(css(".chips .setting")).join(" ") }
+
+pub const nothing_spared = "none none none none none none"
 
 // The controls that the pad shows as held.
 pub fn lit(tab: BrowserTab) -> List<Text> {
