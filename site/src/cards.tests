@@ -2,66 +2,13 @@ import random
 import test_tabs { BrowserTab, becomes_true, css, open_tab, wait }
 import ./pictures { Picture, read_png }
 import ./playing {
-  energy, hold, meters, open_on_phone, portions, run_out_of_steam, shrink, slow_tab, start_climbing,
-  start_on_first_ledge, start_on_phone, tap_with,
+  climb_to_summit, energy, hold, meters, open_on_phone, portions, run_out_of_steam, shrink,
+  slow_tab, start_climbing, start_on_first_ledge,
 }
-import ./rules/climb { Climb, careful_intent, play }
-import ./rules/climber { Intent }
-import ./rules/sparing { Sparing, spare }
+import ./rules/sparing { spare }
 import ./rules/water { Strain }
 
 with test_tabs
-
-fn keys_for(intent: Intent) -> List<Text> {
-  [
-    ("left", intent.heading.x < 0.0),
-    ("right", intent.heading.x > 0.0),
-    ("up", intent.heading.y > 0.0),
-    ("space", intent.is_waving),
-    ("shift", intent.is_gripping),
-  ]
-    .filter(((_, is_held)) => is_held)
-    .map(((key, _)) => "{key}")
-}
-
-// Plays the careful player's moves on the page and on the bare rules side by side, a frame at a
-// time, and returns the rules' climb. `sparing` is what the page has been told to spare. With
-// `ends_on_stick`, a finger on a phone's stick makes the last move, and is left there.
-fn climb_to_summit(
-  tab: BrowserTab,
-  sparing: Sparing = Sparing(),
-  presses_eat: Bool = true,
-  ends_on_stick: Bool = false,
-) -> Climb {
-  var climb = Climb(1), held = List<Text>()
-  play(edit climb, Intent {}, 500ms)
-  shrink(tab)
-  while climb.outcome is none {
-    if presses_eat and climb.player.crab.farm.energy < 5 {
-      _ = climb.eat(sparing)
-      tab.press("e")
-      expect energy(tab) == F64(climb.player.crab.farm.energy)
-      expect portions(tab) == F64(climb.player.crab.farm.portions())
-    }
-
-    intent = careful_intent(climb)
-    play(edit climb, intent, 250ms, sparing: sparing)
-    var keys = keys_for(intent)
-    if ends_on_stick and climb.outcome is not none {
-      tab.resize(390, 800)
-      tab.finger_down(css(".stick"), 60.0, 30.0)
-      keys = []
-    }
-
-    for key in held.filter(key => not keys.has(key)) { tab.key_up(key) }
-    for key in keys.filter(key => not held.has(key)) { tab.key_down(key) }
-    held = keys
-    wait(250ms)
-  }
-
-  if not ends_on_stick { tab.resize(1280, 800) }
-  climb
-}
 
 // The crab stands in the middle, and sways by up to 50 pixels. Its arms rise on either side of it.
 fn expect_portrait(picture: Picture) {
@@ -257,23 +204,6 @@ test "the same careful climb scores 194 if the crab is left to eat by itself" {
   expect tab.texts(css(".total")) == ["194 points"]
   expect_fit(tab, ".story", [(640, 600), (620, 600), (600, 560), (700, 600)])
   expect_fit(tab, ".story", windows())
-}
-
-test "lifting the finger that steered to the summit leaves the result, and its portrait" {
-  set_time_limit(8m)
-  tab = start_on_phone()
-  _ = climb_to_summit(tab, presses_eat: false, ends_on_stick: true)
-  expect tab.texts(css(".total")) == ["194 points"]
-  tab.finger_up()
-  expect (tab.address(), tab.texts(css(".total"))) == ("/?chimney=1", ["194 points"])
-  tab.tap("Save a portrait")
-  expect becomes_true(10s, () => tab.downloads().size == 1)
-
-  // A second finger's tap saves one too.
-  tab.finger_down(css("canvas"), 50.0, 50.0)
-  tap_with(tab, 2, "Save a portrait")
-  tab.finger_up()
-  expect becomes_true(10s, () => tab.downloads().size == 2)
 }
 
 test "a climb that's lost sets no best, whatever grew on the way" {

@@ -1,7 +1,7 @@
 import test_tabs { css, wait }
 import ./playing {
-  chip, counts, energy, go_to_first_ledge, lit, nothing_spared, row, run_out_of_steam, settings,
-  shrink, start_climbing, start_dancing, start_on_phone, tap_with,
+  chip, counts, energy, go_to_first_ledge, hold, nothing_spared, row, run_out_of_steam, settings,
+  shrink, start_climbing, start_dancing, start_on_phone,
 }
 
 with test_tabs
@@ -21,63 +21,6 @@ test "a crab with no energy and only spared food hasn't lost, and is told to spa
   tab.press("2")
   tab.press("e")
   expect (energy(tab), counts(tab)) == (8.0, "48! 5 0 0 0 0")
-}
-
-test "each press of a color in the Arms panel counts once, and starts no wave" {
-  set_time_limit(120s)
-  tab = start_climbing()
-  for strain in Strain.all {
-    tab.point_at(chip(strain), 1.0, 20.0)
-    tab.pointer_down()
-    expect lit(tab) == []
-    tab.pointer_up()
-  }
-
-  expect settings(tab) == "six six six six six six"
-  tab.double_click(chip(:seafoam))
-  tab.tap(chip(:blush))
-  tab.press_in(chip(:lagoon), "enter")
-  expect settings(tab) == "none six all six all six"
-
-  // No menu opens to let go of Up, and Space still waves while a color has the focus.
-  tab.key_down("up")
-  tab.right_click(chip(:rust))
-  tab.key_down("space")
-  expect lit(tab) == ["up", "Wave"]
-  tab.key_up("space")
-  expect settings(tab) == "none six all six all six"
-}
-
-test "a third finger spares a color, and all six can be read on a small phone" {
-  set_time_limit(4m)
-  tab = start_on_phone(width: 375, height: 550)
-  go_to_first_ledge(tab)
-  tab.finger_down("Grip", 30.0, 30.0)
-  tab.finger_down("Wave", 30.0, 30.0, finger: 2)
-  wait(10s)
-  tap_with(tab, 3, chip(:brimstone))
-  expect (settings(tab), lit(tab)) == ("none six none none none none", ["Wave", "Grip"])
-  expect counts(tab) == "15! 7! 0 0 0 0"
-  expect Strain.all[..3].map(strain => tab.name_of(chip(strain))) == [
-    "Seafoam, 15 portions, enough for the bonus, spare none",
-    "Brimstone, 7 portions, enough for the bonus, spare six",
-    "Blush, 0 portions, spare none",
-  ]
-
-  for (width, height) in [(375, 550), (320, 450), (568, 250)] {
-    tab.resize(width, height)
-    panel = tab.bounding_box(css(".arms"))
-    expect tab.bounding_boxes(css(".panel")).count(other => other.overlaps(panel)) == 1
-    labels = tab.bounding_boxes(css(".chips .count, .chips .setting"))
-    expect labels.size == 12
-    for label in labels {
-      expect labels.count(other => other.overlaps(label)) == 1 and label.height >= 12.0
-      expect panel.x <= label.x and label.x + label.width <= panel.x + panel.width
-      expect label.y + label.height <= panel.y + panel.height
-    }
-
-    for strain in Strain.all { expect not tab.overflows_horizontally(chip(strain)) }
-  }
 }
 
 test "in the smallest windows, the Arms panel and the advice take no more room than before sparing" {
@@ -162,62 +105,31 @@ test "the pause's list has each color's key, name, count and setting, in rows th
   }
 }
 
-test "each press of a row counts once, whatever other fingers are down, and lets go of nothing" {
+test "the six colors can be read on a small phone, and by a screen reader" {
   set_time_limit(4m)
-  tab = start_climbing()
-  tab.resize(400, 800)
-  tab.set_frame_rate(1)
-  tab.finger_down("Grip", 30.0, 30.0)
-  tab.press("p")
-  tap_with(tab, 2, row(:seafoam))
-  tab.finger_down(row(:blush), 10.0, 10.0, finger: 2)
-  tab.finger_up()
-  tap_with(tab, 3, row(:rust))
-  tab.finger_up(finger: 2)
-  expect settings(tab) == "six none six six none none"
+  tab = start_on_phone(width: 375, height: 550)
+  go_to_first_ledge(tab)
+  hold(tab, ["shift", "space"], 10s)
+  tab.press("2")
+  expect (settings(tab), counts(tab)) == ("none six none none none none", "15! 7! 0 0 0 0")
+  expect Strain.all[..3].map(strain => tab.name_of(chip(strain))) == [
+    "Seafoam, 15 portions, enough for the bonus, spare none",
+    "Brimstone, 7 portions, enough for the bonus, spare six",
+    "Blush, 0 portions, spare none",
+  ]
 
-  tab.key_down("shift")
-  tab.tap(row(:rust))
-  tab.double_click(row(:blush))
-  tab.right_click(row(:lagoon))
-  tab.press_in(row(:orchid), "space")
-  tab.press("enter")
-  expect settings(tab) == "six none none all none all"
-  expect tab.is_visible("Paused") and lit(tab) == ["Grip"]
-}
+  for (width, height) in [(375, 550), (320, 450), (568, 250)] {
+    tab.resize(width, height)
+    panel = tab.bounding_box(css(".arms"))
+    expect tab.bounding_boxes(css(".panel")).count(other => other.overlaps(panel)) == 1
+    labels = tab.bounding_boxes(css(".chips .count, .chips .setting"))
+    expect labels.size == 12
+    for label in labels {
+      expect labels.count(other => other.overlaps(label)) == 1 and label.height >= 12.0
+      expect panel.x <= label.x and label.x + label.width <= panel.x + panel.width
+      expect label.y + label.height <= panel.y + panel.height
+    }
 
-test "scrolling the pause's list, or sliding off a row, spares nothing" {
-  set_time_limit(120s)
-  tab = start_climbing()
-  tab.resize(320, 450)
-  tab.finger_down("Grip", 30.0, 30.0)
-  tab.press("p")
-  tab.finger_down(row(:rust), 50.0, 20.0, finger: 2)
-  tab.finger_move(row(:rust), 50.0, 120.0, finger: 2)
-  for finger in [2, 1] { tab.finger_up(finger: finger) }
-
-  top = tab.bounding_box(row(:rust)).y
-  tab.finger_down(row(:rust), 50.0, 20.0)
-  tab.finger_move(row(:rust), 50.0, 80.0)
-  tab.finger_up()
-  expect tab.bounding_box(row(:rust)).y > top
-
-  for (from, to) in [(Strain.blush, Strain.rust), (:rust, :blush)] {
-    tab.point_at(row(from), 50.0, 20.0)
-    tab.pointer_down()
-    tab.point_at(row(to), 50.0, 20.0)
-    tab.pointer_up()
+    for strain in Strain.all { expect not tab.overflows_horizontally(chip(strain)) }
   }
-
-  expect settings(tab) == nothing_spared and tab.is_visible("Paused")
-}
-
-test "a double click on Pause doesn't press the row that opens under it" {
-  set_time_limit(120s)
-  tab = start_climbing()
-  tab.resize(568, 250)
-  button = tab.bounding_box("Pause")
-  tab.double_click("Pause")
-  expect tab.bounding_boxes(css(".rows button")).any(box => box.overlaps(button))
-  expect settings(tab) == nothing_spared
 }

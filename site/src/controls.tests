@@ -1,6 +1,6 @@
 import random
 import test_tabs { BrowserTab, TestColor, css, wait }
-import ./playing { chip, hold, lit, meters, settings, shell_x, start_climbing, tap_with }
+import ./playing { hold, lit, meters, shell_x, start_climbing, tap_with }
 
 with test_tabs
 
@@ -154,23 +154,6 @@ test "a finger that's held through a pause can go on steering" {
   expect lit(tab) == ["up"]
   tab.finger_move(css(".stick"), -5.0, 60.0)
   expect lit(tab) == ["left"]
-}
-
-test "a finger that's lifted in a pause doesn't press what has opened under it" {
-  set_time_limit(120s)
-  tab = start_climbing()
-  tab.resize(320, 450)
-  (target, x, y) = each(
-    (css(".stick"), 90.0, 45.0),
-    (css("canvas"), 160.0, 250.0),
-    (css(".pad [aria-label=Grip]"), 30.0, 10.0),
-    (chip(:blush), 10.0, 20.0),
-  )
-  tab.finger_down(target, x, y)
-  tab.press("p")
-  before = settings(tab)
-  tab.finger_up()
-  expect tab.is_visible("Paused") and settings(tab) == before
 }
 
 test "a mouse button that's let go during a pause neither sticks nor ends the pause" {

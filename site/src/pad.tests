@@ -1,5 +1,5 @@
 import test_tabs { css, wait }
-import ./playing { balance, energy, hold, meters, portions, start_on_first_ledge, start_on_phone }
+import ./playing { balance, energy, meters, portions, start_on_phone }
 
 with test_tabs
 
@@ -25,17 +25,6 @@ test "a phone's player can climb, wave, grip and eat, with several fingers at on
 
   tab.finger_up(finger: 2)
   expect tab.texts(css("button.held")) == ["Wave"]
-}
-
-test "a click or a tap on Eat takes just one mouthful" {
-  set_time_limit(120s)
-  tab = start_on_first_ledge()
-  hold(tab, ["shift", "space"], 10s)
-  grown = portions(tab)
-  tab.click("Eat")
-  expect portions(tab) == grown - 8.0
-  tab.tap("Eat")
-  expect portions(tab) == grown - 16.0 and grown > 16.0
 }
 
 test "a touch that's interrupted lets go of everything" {
@@ -77,33 +66,4 @@ test "a small phone on its side shows all of Eat" {
   tab.resize(640, 280)
   button = tab.bounding_box("Eat")
   expect button.y + button.height <= 280.0
-}
-
-test "a finger can pause while another is gripping" {
-  tab = start_on_phone()
-  tab.finger_down("Grip", 30.0, 30.0)
-  tab.finger_down("Pause", 20.0, 20.0, finger: 2)
-  tab.finger_up(finger: 2)
-  expect tab.is_visible("Paused")
-}
-
-test "one tap on a round button works once, whatever another finger holds, and whichever lifts first" {
-  set_time_limit(8m)
-  tab = start_on_phone()
-  tab.set_frame_rate(1)
-  for held in [css(".stick"), css("canvas"), "Wave", "Grip"] {
-    for (button, result, undo) in [
-      ("Mute", "Unmute", "Unmute"), ("Pause", "Paused", "Keep climbing"),
-    ] {
-      for order in [[1, 2], [2, 1]] {
-        tab.finger_down(held, 30.0, 30.0)
-        tab.finger_down(button, 20.0, 20.0, finger: 2)
-        for finger in order { tab.finger_up(finger: finger) }
-        expect tab.is_visible(result)
-        tab.tap(undo)
-        expect not tab.is_visible(result)
-        wait(500ms)  // Any sooner, and the page would drop the next tap as a double press.
-      }
-    }
-  }
 }

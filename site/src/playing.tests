@@ -1,5 +1,8 @@
 // Helpers for the page's tests.
 import test_tabs { BrowserTab, css, open_blank_tab, wait }
+import ./rules/climb { Climb, careful_intent, play }
+import ./rules/climber { Intent }
+import ./rules/sparing { Sparing }
 import ./rules/water { Strain }
 
 // Frames are slow to draw in a test, so this asks for few.
@@ -125,4 +128,55 @@ pub fn lit(tab: BrowserTab) -> List<Text> {
   }
 
   names
+}
+
+fn keys_for(intent: Intent) -> List<Text> {
+  [
+    ("left", intent.heading.x < 0.0),
+    ("right", intent.heading.x > 0.0),
+    ("up", intent.heading.y > 0.0),
+    ("space", intent.is_waving),
+    ("shift", intent.is_gripping),
+  ]
+    .filter(((_, is_held)) => is_held)
+    .map(((key, _)) => "{key}")
+}
+
+// Plays the careful player's moves on the page and on the bare rules side by side, a frame at a
+// time, and returns the rules' climb. `sparing` is what the page has been told to spare. With
+// `ends_on_stick`, a finger on a phone's stick makes the last move, and is left there.
+pub fn climb_to_summit(
+  tab: BrowserTab,
+  sparing: Sparing = Sparing(),
+  presses_eat: Bool = true,
+  ends_on_stick: Bool = false,
+) -> Climb {
+  var climb = Climb(1), held = List<Text>()
+  play(edit climb, Intent {}, 500ms)
+  shrink(tab)
+  while climb.outcome is none {
+    if presses_eat and climb.player.crab.farm.energy < 5 {
+      _ = climb.eat(sparing)
+      tab.press("e")
+      expect energy(tab) == F64(climb.player.crab.farm.energy)
+      expect portions(tab) == F64(climb.player.crab.farm.portions())
+    }
+
+    intent = careful_intent(climb)
+    play(edit climb, intent, 250ms, sparing: sparing)
+    var keys = keys_for(intent)
+    if ends_on_stick and climb.outcome is not none {
+      tab.resize(390, 800)
+      tab.finger_down(css(".stick"), 60.0, 30.0)
+      keys = []
+    }
+
+    for key in held.filter(key => not keys.has(key)) { tab.key_up(key) }
+    for key in keys.filter(key => not held.has(key)) { tab.key_down(key) }
+    held = keys
+    wait(250ms)
+  }
+
+  if not ends_on_stick { tab.resize(1280, 800) }
+  climb
 }
