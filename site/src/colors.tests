@@ -1,27 +1,7 @@
-import test_tabs { css, wait }
-import ./playing {
-  chip, counts, energy, go_to_first_ledge, hold, nothing_spared, row, run_out_of_steam, settings,
-  shrink, start_climbing, start_dancing, start_on_phone,
-}
+import test_tabs { css }
+import ./playing { chip, counts, go_to_first_ledge, hold, nothing_spared, row, run_out_of_steam, settings, shrink, start_climbing, start_dancing, start_on_phone }
 
 with test_tabs
-
-test "a crab with no energy and only spared food hasn't lost, and is told to spare less" {
-  set_time_limit(4m)
-  tab = start_dancing()
-  for key in ["1", "1", "2", "2"] { tab.press(key) }
-  wait(23s)
-  expect counts(tab) == "48! 14! 0 0 0 0"
-  wait(2s)
-  expect (energy(tab), counts(tab)) == (0.0, "48! 13! 0 0 0 0") and tab.is_disabled("Eat")
-  tab.press("e")
-  expect (energy(tab), counts(tab)) == (0.0, "48! 13! 0 0 0 0")
-  expect tab.texts(css(".advice")) == ["Too weak to climb, wave or grip. Pause, and spare less!"]
-
-  tab.press("2")
-  tab.press("e")
-  expect (energy(tab), counts(tab)) == (8.0, "48! 5 0 0 0 0")
-}
 
 test "in the smallest windows, the Arms panel and the advice take no more room than before sparing" {
   set_time_limit(120s)

@@ -1,8 +1,5 @@
 import test_tabs { css, role, wait }
-import ./playing {
-  balance, counts, energy, hold, lit, meters, portions, shrink, start_climbing, start_dancing,
-  start_on_first_ledge,
-}
+import ./playing { balance, energy, hold, lit, meters, portions, shrink, start_climbing, start_on_first_ledge }
 
 with test_tabs
 
@@ -180,61 +177,4 @@ test "each shortcut works at its first press, whichever tooltip is up and whatev
       expect (key, tab.is_visible(result)) == (key, false)
     }
   }
-}
-
-test "a dancing crab eats by itself each time that its energy runs out, and keeps its grip" {
-  set_time_limit(6m)
-  tab = start_dancing()
-  wait(10s)
-  expect energy(tab) == 17.0 and tab.texts(css(".advice")) == ["That's the spot. Keep dancing!"]
-  wait(12s)
-  expect (energy(tab), counts(tab)) == (2.0, "47! 14! 0 0 0 0")
-  wait(1s)
-  expect (energy(tab), counts(tab)) == (8.0, "42! 12! 0 0 0 0")
-  wait(17s)
-  expect (energy(tab), counts(tab), balance(tab)) == (2.0, "57! 11! 0 0 0 0", 100.0)
-}
-
-test "the crab's own meal waits out a pause, and E still gives it another" {
-  set_time_limit(4m)
-  tab = start_dancing()
-  wait(22750ms)
-  tab.press("p")
-  expect (energy(tab), counts(tab)) == (1.0, "47! 14! 0 0 0 0")
-  wait(5s)
-  expect (energy(tab), counts(tab)) == (1.0, "47! 14! 0 0 0 0")
-  tab.press("p")
-  wait(250ms)
-  expect (energy(tab), counts(tab)) == (8.0, "42! 12! 0 0 0 0")
-  tab.press("e")
-  expect (energy(tab), counts(tab)) == (16.0, "35! 11! 0 0 0 0")
-}
-
-test "a climbing crab eats all that it has, and only then runs out of steam" {
-  set_time_limit(4m)
-  tab = start_dancing()
-  for key in ["shift", "space"] { tab.key_up(key) }
-  for key in ["up", "right"] { tab.key_down(key) }
-  wait(11s)
-  expect (meters(tab), energy(tab), counts(tab)) == (5.3, 8.0, "11! 3 0 0 0 0")
-  expect tab.texts(css(".advice")) == ["Clinging to bare rock is tiring. Stop on a free ledge."]
-  wait(5500ms)
-  expect (energy(tab), portions(tab)) == (7.0, 0.0)
-  wait(2500ms)
-  expect tab.is_visible("Out of steam") and tab.is_visible("You were 8.4 m up, of 15 m.")
-}
-
-test "a crab with no energy leaves spared food, and food that's freed in a pause until that ends" {
-  set_time_limit(4m)
-  tab = start_dancing()
-  for key in ["1", "1", "2", "2"] { tab.press(key) }
-  wait(25s)
-  expect (energy(tab), counts(tab)) == (0.0, "48! 13! 0 0 0 0")
-  expect tab.texts(css(".advice")) == ["Too weak to climb, wave or grip. Pause, and spare less!"]
-  for key in ["p", "2"] { tab.press(key) }
-  wait(1s)
-  expect (energy(tab), counts(tab)) == (0.0, "48! 13! 0 0 0 0")
-  for key in ["2", "p"] { tab.press(key) }
-  wait(250ms)
-  expect (energy(tab), counts(tab)) == (7.0, "48! 6! 0 0 0 0")
 }

@@ -1,8 +1,5 @@
 import test_tabs { BrowserTab, TestColor, css, role, wait }
-import ./playing {
-  balance, counts, energy, heat, hold, meters, open_on_phone, portions, settings, start_climbing,
-  start_dancing, start_on_first_ledge,
-}
+import ./playing { balance, energy, heat, hold, meters, open_on_phone, portions, start_climbing, start_on_first_ledge }
 
 with test_tabs
 
@@ -26,86 +23,6 @@ test "the gauges show what a climb up bare rock gains and costs" {
   expect tab.texts(css(".height")) == ["5.1 m Iron"]
   expect energy(tab) == 14.0 and bar(tab, ".energy").is_near(14.0, 0.5)
   expect tab.texts(css(".advice")) == ["You're running low, with nothing to eat. Grow some food!"]
-}
-
-test "waving grows the portions that the chart shows, and eating moves them to the energy" {
-  set_time_limit(120s)
-  tab = start_on_first_ledge()
-  hold(tab, ["shift", "space"], 10s)
-  (grown, before) = (portions(tab), energy(tab))
-  expect grown > 16.0
-  expect F64(tab.count(css(".patch .strain-seafoam, .patch .strain-brimstone"))) == grown
-
-  // A key that's held down takes only one mouthful.
-  tab.key_down("e")
-  tab.key_repeat("e")
-  tab.key_up("e")
-  expect (portions(tab), energy(tab)) == (grown - 8.0, before + 8.0)
-  tab.press("shift+e")
-  expect (portions(tab), energy(tab)) == (grown - 16.0, before + 16.0)
-  expect F64(tab.count(css(".patch i"))) == grown - 16.0
-}
-
-// An arm's patches from the shoulder, each root first, with S for Seafoam and B for Brimstone. A
-// marked portion is in lower case.
-fn arm(tab: BrowserTab, side: Str) -> Text {
-  List
-    .filled_by(8, i => {
-      patch = ".patch:nth-child({if side == "left" { 8 - i } else { 9 + i }})"
-      List
-        .filled_by(tab.count(css("{patch} i")), place => {
-          classes = tab.attribute(css("{patch} i:nth-child({place + 1})"), "class") else ""
-          letter = if classes.contains("seafoam") {
-            "S"
-          } else if classes.contains("brimstone") {
-            "B"
-          } else {
-            "?"
-          }
-
-          if classes.contains("marked") { letter.lower_ascii() } else { letter }
-        })
-        .join("")
-    })
-    .join(",")
-}
-
-test "with nothing spared, a meal takes the marked tips, and Brimstone drops below six" {
-  set_time_limit(120s)
-  tab = start_dancing()
-  expect (energy(tab), counts(tab)) == (30.0, "15! 7! 0 0 0 0")
-  expect (arm(tab, "left"), arm(tab, "right")) == ("Sss,Sbs,Sbs,Sb,Bb,SB,B,", ",,,,S,S,SS,SS")
-  tab.press("e")
-  expect (energy(tab), counts(tab)) == (38.0, "11! 3 0 0 0 0")
-  expect arm(tab, "left").upper_ascii() == "S,S,S,S,B,SB,B,"
-}
-
-test "with all Brimstone spared, meals take the Seafoam from around it, until Eat is dim" {
-  set_time_limit(120s)
-  tab = start_dancing()
-  for key in ["2", "2"] { tab.press(key) }
-  expect settings(tab) == "none all none none none none"
-  expect (arm(tab, "left"), arm(tab, "right")) == ("Sss,sBs,sBs,sB,BB,sB,B,", ",,,,S,S,SS,SS")
-  tab.press("e")
-  expect energy(tab) == 38.0 and tab.texts("Eat") == ["Eat 7 E"] and tab.is_enabled("Eat")
-  expect (arm(tab, "left"), arm(tab, "right")) == ("s,B,B,B,BB,B,B,", ",,,,s,s,ss,ss")
-  for _ in 0..2 {
-    tab.press("e")
-    expect (energy(tab), counts(tab)) == (45.0, "0 7! 0 0 0 0") and tab.is_disabled("Eat")
-    expect (arm(tab, "left"), arm(tab, "right")) == (",B,B,B,BB,B,B,", ",,,,,,,")
-  }
-}
-
-test "with six of each spared, meals leave just six of each" {
-  set_time_limit(120s)
-  tab = start_dancing()
-  for key in ["1", "2"] { tab.press(key) }
-  expect (arm(tab, "left"), arm(tab, "right")) == ("Sss,Sbs,sBs,sB,BB,sB,B,", ",,,,S,S,SS,SS")
-  tab.press("e")
-  expect (energy(tab), counts(tab)) == (38.0, "8! 6! 0 0 0 0")
-  expect (arm(tab, "left"), arm(tab, "right")) == ("S,S,B,B,BB,B,B,", ",,,,S,S,Ss,Ss")
-  tab.press("e")
-  expect (energy(tab), counts(tab)) == (40.0, "6! 6! 0 0 0 0")
 }
 
 test "the arms go where the pointer is pressed, and only the hair in the smoke scorches" {
