@@ -1,9 +1,9 @@
-import random
 import test_tabs { BrowserTab, becomes_true, css, open_tab, wait }
+import ./layout { expect_fit, windows }
 import ./pictures { Picture, read_png }
 import ./playing {
-  climb_to_summit, energy, hold, meters, open_on_phone, portions, run_out_of_steam, shrink,
-  slow_tab, start_climbing, start_on_first_ledge,
+  arrive_at, climb_to_summit, energy, hold, meters, portions, run_out_of_steam, shrink,
+  start_climbing, start_on_first_ledge,
 }
 import ./rules/sparing { spare }
 import ./rules/water { Strain }
@@ -42,80 +42,6 @@ fn pixels_like(
   }
 
   count
-}
-
-// Windows of at least 320 by 450 or 568 by 250. A card is narrowest just after a change of layout,
-// as when a window gets wider than it's tall, so these have both sides of each. The rest are drawn.
-fn windows() -> List<(Int, Int)> {
-  var sizes = List<(Int, Int)>(), rng = random.new(1)
-  for width in [320, 450, 451, 522, 568, 600, 601, 800, 801] {
-    for height in [250, 450, 520, 521, 800] { sizes.push((width, height)) }
-  }
-
-  for _ in 0..15 { sizes.push((320 + rng.below(800), 250 + rng.below(600))) }
-  sizes.filter(((width, height)) => width >= 568 or height >= 450)
-}
-
-// Neither the card nor anything in it is cut off at the sides, and it doesn't scroll sideways.
-fn expect_fit(tab: BrowserTab, card: Str, sizes: [(Int, Int)]) {
-  for (width, height) in sizes {
-    tab.resize(width, height)
-    box = tab.bounding_box(css(card))
-    fits = 0.0 <= box.x
-      and box.x + box.width <= F64(width)
-      and tab.bounding_boxes(css("{card} *"))
-        .filter(part => part.height > 0.0)  // A dialog holds the window's empty list of toasts.
-        .all(part => box.x <= part.x and part.x + part.width <= box.x + box.width)
-    expect (width, height, fits, tab.overflows_horizontally(css("{card}, .about")))
-      == (width, height, true, false)
-  }
-}
-
-fn expect_name_and_start_in_sight(tab: BrowserTab, width: Int, height: Int) {
-  card = tab.bounding_box(css(".story"))
-  (name, start) = (tab.bounding_box(css("h1")), tab.bounding_box("Start climbing"))
-  edges = [
-    0.0, card.y, name.y, name.y + name.height, start.y, start.y + start.height,
-    card.y + card.height, F64(height),
-  ]
-  expect (width, height, edges) == (width, height, edges.sorted_by(edge => edge.to_int_clamped()))
-}
-
-test "a small phone opens with the game's name and Start climbing in sight" {
-  (width, height) = each((320, 450), (568, 250), (375, 550))
-  tab = open_on_phone(width, height)
-  expect_name_and_start_in_sight(tab, width, height)
-}
-
-test "in any window, the title's card opens with the name and Start climbing in sight, and fits" {
-  set_time_limit(8m)
-  tab = if each(false, true) { open_on_phone(320, 450) } else { open_tab("/") }
-  for (width, height) in windows() {
-    tab.resize(width, height)
-    tab.reload()
-    expect_name_and_start_in_sight(tab, width, height)
-    expect_fit(tab, ".story", [(width, height)])
-  }
-}
-
-test "in any window, the pause and a lost climb's card fit, even with the longest chimney's name" {
-  set_time_limit(8m)
-  tab = arrive_at("/?chimney=-9000000000000000000")
-  tab.click("Start climbing")
-  tab.press("p")
-  expect_fit(tab, "dialog", windows())
-  tab.press("p")
-  shrink(tab)
-  run_out_of_steam(tab)
-  expect_fit(tab, ".story", windows())
-}
-
-test "the button that starts a climb isn't cut off on a phone" {
-  tab = open_tab("/")
-  (width, height) = each((390, 740), (800, 360))
-  tab.resize(width, height)
-  (card, button) = (tab.bounding_box(css(".story")), tab.bounding_box("Start climbing"))
-  expect button.y + button.height < card.y + card.height <= F64(height)
 }
 
 test "the title's instructions and the pause's say that the crab also eats by itself" {
@@ -261,15 +187,6 @@ test "a click that sends Retry's link elsewhere leaves the result in this tab" {
 
   tab.click("Retry chimney 1")
   expect not tab.is_visible("Out of steam") and energy(tab) == 50.0
-}
-
-// Opens `address`, with one other page behind it.
-fn arrive_at(address: Str) -> BrowserTab {
-  tab = slow_tab()
-  shrink(tab)
-  tab.visit("/?before")
-  tab.visit(address)
-  tab
 }
 
 test "New chimney and Retry put their chimney in the address, and add no step to Back" {

@@ -1,33 +1,9 @@
 import test_tabs { css }
-import ./playing { chip, counts, go_to_first_ledge, hold, nothing_spared, row, run_out_of_steam, settings, shrink, start_climbing, start_dancing, start_on_phone }
+import ./playing {
+  nothing_spared, row, run_out_of_steam, settings, shrink, start_climbing, start_dancing,
+}
 
 with test_tabs
-
-test "in the smallest windows, the Arms panel and the advice take no more room than before sparing" {
-  set_time_limit(120s)
-  tab = start_climbing()
-  for (width, height, panel_width, advice_height) in [
-    (320, 450, 150.5, 46.8), (568, 250, 184.0, 46.8),
-  ] {
-    tab.resize(width, height)
-    panel = tab.bounding_box(css(".arms"))
-    expect panel.width <= panel_width and panel.height <= 105.9
-    expect tab.bounding_box(css(".advice-slot")).height <= advice_height
-  }
-}
-
-test "the Arms panel leaves the height's label room at the top of its track" {
-  set_time_limit(120s)
-  tab = start_climbing()
-  for (width, height) in [
-    (320, 450), (568, 250), (601, 521), (601, 720), (1000, 521), (1280, 800),
-  ] {
-    tab.resize(width, height)
-    (panel, label) = (tab.bounding_box(css(".arms")), tab.bounding_box(css(".height p")))
-    highest = tab.bounding_box(css(".height")).y - label.height / 2.0
-    expect (width, height, panel.y + panel.height <= highest) == (width, height, true)
-  }
-}
 
 test "colors can be spared in a pause, and stay so through Start over but not a reload" {
   set_time_limit(120s)
@@ -82,34 +58,5 @@ test "the pause's list has each color's key, name, count and setting, in rows th
     tab.resize(width, height)
     expect tab.bounding_boxes(css(".rows button")).all(box => box.height >= 44.0)
     expect not tab.overflows_horizontally(css("dialog"))
-  }
-}
-
-test "the six colors can be read on a small phone, and by a screen reader" {
-  set_time_limit(4m)
-  tab = start_on_phone(width: 375, height: 550)
-  go_to_first_ledge(tab)
-  hold(tab, ["shift", "space"], 10s)
-  tab.press("2")
-  expect (settings(tab), counts(tab)) == ("none six none none none none", "15! 7! 0 0 0 0")
-  expect Strain.all[..3].map(strain => tab.name_of(chip(strain))) == [
-    "Seafoam, 15 portions, enough for the bonus, spare none",
-    "Brimstone, 7 portions, enough for the bonus, spare six",
-    "Blush, 0 portions, spare none",
-  ]
-
-  for (width, height) in [(375, 550), (320, 450), (568, 250)] {
-    tab.resize(width, height)
-    panel = tab.bounding_box(css(".arms"))
-    expect tab.bounding_boxes(css(".panel")).count(other => other.overlaps(panel)) == 1
-    labels = tab.bounding_boxes(css(".chips .count, .chips .setting"))
-    expect labels.size == 12
-    for label in labels {
-      expect labels.count(other => other.overlaps(label)) == 1 and label.height >= 12.0
-      expect panel.x <= label.x and label.x + label.width <= panel.x + panel.width
-      expect label.y + label.height <= panel.y + panel.height
-    }
-
-    for strain in Strain.all { expect not tab.overflows_horizontally(chip(strain)) }
   }
 }

@@ -1,5 +1,7 @@
 import test_tabs { css, role, wait }
-import ./playing { balance, energy, hold, lit, meters, portions, shrink, start_climbing, start_on_first_ledge }
+import ./playing {
+  balance, energy, hold, lit, meters, portions, shrink, start_climbing, start_on_first_ledge,
+}
 
 with test_tabs
 

@@ -35,35 +35,3 @@ test "a touch that's interrupted lets go of everything" {
   tab.cancel_touch()
   expect tab.count(css(".held")) == 0
 }
-
-// A browser's bars take up to a quarter of the screen, and leave any height. So this tries a range
-// of windows, from the smallest phone's up, with widths on both sides of each change of layout.
-test "the panels fit on any phone, either way up, and don't cover each other" {
-  set_time_limit(120s)
-  tab = start_on_phone()
-  (widths, heights): (List<Int>, List<Int>) = each(
-    ([320, 340, 375, 390, 430], [450, 520, 521, 560, 600, 800]),
-    ([568, 600, 601, 640, 719, 720, 800, 932], [250, 280, 320, 360, 430]),
-  )
-  for width in widths {
-    for height in heights {
-      tab.resize(width, height)
-      boxes = tab.bounding_boxes(css(".panel"))
-      for i, box in boxes {
-        fits = box.x >= 0.0
-          and box.x + box.width <= F64(width)
-          and box.y >= 0.0
-          and box.y + box.height <= F64(height)
-        is_clear = not boxes[..i].any(other => other.overlaps(box))
-        expect (width, height, fits, is_clear) == (width, height, true, true)
-      }
-    }
-  }
-}
-
-test "a small phone on its side shows all of Eat" {
-  tab = start_on_phone()
-  tab.resize(640, 280)
-  button = tab.bounding_box("Eat")
-  expect button.y + button.height <= 280.0
-}

@@ -180,3 +180,12 @@ pub fn climb_to_summit(
   if not ends_on_stick { tab.resize(1280, 800) }
   climb
 }
+
+// Opens `address`, with one other page behind it.
+pub fn arrive_at(address: Str) -> BrowserTab {
+  tab = slow_tab()
+  shrink(tab)
+  tab.visit("/?before")
+  tab.visit(address)
+  tab
+}
