@@ -1,5 +1,6 @@
+// Which tones are asked for, and muting them.
 import test_tabs { wait }
-import ./playing { counts, energy, hold, start_dancing, start_on_first_ledge }
+import ./playing { counts, energy, hold, start_climbing, start_dancing, start_on_first_ledge }
 
 type QuietSpeaker {}
 
@@ -43,4 +44,13 @@ test "the crab's own meal sounds like any other, with no burning, in slow frames
   expect tones.size == 5 and tones.has((note_of(:seafoam), note_of(:seafoam), 0.0))
   expect tones.filter(((from, to, _)) => to == 2.0 * from).map(tone => tone.2)
     == [0.0, 0.08, 0.16, 0.24]
+}
+
+test "the sound can be muted, and stays so after a reload" with test_tabs {
+  tab = start_climbing()
+  tab.press("m")
+  tab.reload()
+  tab.click("Start climbing")
+  tab.click("Unmute")
+  expect tab.is_visible("Mute")
 }

@@ -1,3 +1,4 @@
+// How the colors' settings are shown, and how long they last.
 import test_tabs { css }
 import ./playing {
   nothing_spared, row, run_out_of_steam, settings, shrink, start_climbing, start_dancing,

@@ -1,6 +1,10 @@
+// What's held down, by keys, fingers or the mouse, and what lets go of it.
 import random
-import test_tabs { BrowserTab, TestColor, css, wait }
-import ./playing { hold, lit, meters, shell_x, start_climbing, tap_with }
+import test_tabs { BrowserTab, css, wait }
+import ./playing {
+  balance, energy, hold, lit, meters, portions, shell_x, start_climbing, start_on_first_ledge,
+  start_on_phone, tap_with,
+}
 
 with test_tabs
 
@@ -41,6 +45,39 @@ test "each key of WASD does what its arrow does" {
   hold(tab, ["w"], 1500ms)
   hold(tab, ["s"], 500ms)
   expect meters(tab) == 0.4
+}
+
+test "a phone's player can climb, wave, grip and eat, with several fingers at once" {
+  set_time_limit(120s)
+  tab = start_on_phone()
+  expect tab.is_disabled("Eat")
+  tab.finger_down(css(".stick"), 60.0, 15.0)
+  wait(2500ms)
+  tab.finger_move(css(".stick"), 15.0, 60.0)
+  wait(250ms)
+  tab.finger_up()
+  expect meters(tab) == 1.0
+
+  tab.finger_down("Wave", 30.0, 30.0)
+  tab.finger_down("Grip", 30.0, 30.0, finger: 2)
+  wait(8s)
+  (grown, before) = (portions(tab), energy(tab))
+  expect balance(tab) == 100.0 and tab.texts("Eat") == ["Eat 8"]
+  tab.finger_down("Eat", 30.0, 30.0, finger: 3)
+  tab.finger_up(finger: 3)
+  expect (portions(tab), energy(tab)) == (grown - 8.0, before + 8.0)
+
+  tab.finger_up(finger: 2)
+  expect tab.texts(css("button.held")) == ["Wave"]
+}
+
+test "a touch that's interrupted lets go of everything" {
+  tab = start_on_phone()
+  tab.finger_down(css(".stick"), 95.0, 25.0)
+  tab.finger_down(css("canvas"), 100.0, 300.0, finger: 2)
+  expect tab.count(css(".held")) == 3 and tab.count(css(".up.held, .right.held")) == 2
+  tab.cancel_touch()
+  expect tab.count(css(".held")) == 0
 }
 
 // Something that a player can hold down, and the control that it lights.
@@ -114,32 +151,36 @@ test "whatever is pressed, let go or paused, and in any order, just what's held 
   }
 }
 
-// Holds a pointer in the water while the crab climbs, and returns what the gauges and the canvas
-// then show. The camera is on the move, and the arms' aim depends on it.
-fn climb_and_reach(pause: Duration?) -> (List<Text>, List<TestColor>) {
-  tab = start_climbing()
+test "a crab that grips through a pause stays on its ledge" {
+  set_time_limit(120s)
+  tab = start_on_first_ledge()
   tab.resize(400, 600)
-  tab.point_at(css("canvas"), 100.0, 300.0)
-  tab.pointer_down()
-  tab.key_down("up")
-  for _ in 0..3 {
-    wait(1s)
-    time = pause else continue
-    tab.press("p")
-    wait(time)
-    tab.press("p")
-  }
-
-  wait(250ms)
-  row = List.filled_by(40, i => tab.color_at(css("canvas"), 10.0 * F64(i), 300.0))
-  shown = (tab.texts(css(".gauges, .arms, .height")), row)
-  tab.close()
-  shown
+  grip = each("shift", "shift during the pause", "finger")
+  if grip == "shift" { tab.key_down("shift") }
+  if grip == "finger" { tab.finger_down("Grip", 30.0, 30.0) }
+  tab.press("p")
+  if grip == "shift during the pause" { tab.key_down("shift") }
+  tab.press("p")
+  hold(tab, ["space"], 10s)
+  expect (meters(tab), balance(tab), lit(tab)) == (1.0, 100.0, ["Grip"])
 }
 
-test "a climb with pauses in it comes out just as one with none" {
+test "what's let go during a pause or in another tab is no longer held" {
   set_time_limit(120s)
-  expect climb_and_reach(1s) == climb_and_reach(none)
+  tab = start_on_first_ledge()
+  for key in ["shift", "space"] { tab.key_down(key) }
+  tab.press("p")
+  tab.key_repeat("space")
+  tab.key_up("space")
+  expect tab.is_visible("Paused")
+  tab.press("p")
+  expect lit(tab) == ["Grip"]
+
+  // The page never hears of a Shift that's let go in another tab.
+  tab.hide()
+  tab.show()
+  tab.click("Keep climbing")
+  expect lit(tab) == []
 }
 
 test "a finger that's held through a pause can go on steering" {
@@ -178,12 +219,4 @@ test "the browser's own menu, which hides what's let go, lets go of everything" 
   expect lit(tab) == ["up"]
   tab.right_click(css("dialog h2"))
   expect lit(tab) == []
-}
-
-test "Space presses the pause's buttons" {
-  set_time_limit(120s)
-  tab = start_climbing()
-  tab.press("p")
-  tab.press("space")
-  expect not tab.is_visible("Paused") and lit(tab) == []
 }

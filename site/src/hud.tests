@@ -1,3 +1,4 @@
+// What the gauges and the Arms chart show as the crab moves.
 import test_tabs { BrowserTab, css, wait }
 import ./playing {
   balance, energy, heat, hold, meters, portions, start_climbing, start_on_first_ledge,

@@ -1,3 +1,9 @@
+// What each key does. The keys that are held down are in controls.tests.
+import test_tabs { css, role, wait }
+import ./playing { lit, meters, shrink, start_climbing }
+
+// ---- On every keyboard
+
 fn pressing(code: Str, key: Str) -> Shortcut? { shortcut_for(KeyEvent { code, key }) }
 
 test "E eats, P and Escape pause, and M mutes" {
@@ -89,4 +95,113 @@ test "the keys in the places of 1 to 6 spare the six colors, whatever they type"
   for (code, key) in [("Digit0", "0"), ("Digit7", "7"), ("Digit8", "1"), ("Numpad1", "1")] {
     expect pressing(code, key) is none
   }
+}
+
+// ---- On the page
+
+test "the same key pauses and goes on, and a key that's let go meanwhile doesn't stick"
+    with test_tabs {
+  set_time_limit(120s)
+  tab = start_climbing()
+  key = each("p", "escape")
+  tab.key_down("up")
+  wait(1s)
+  tab.press(key)
+  expect tab.is_visible("Paused")
+  tab.key_up("up")
+  tab.press(key)
+  wait(1s)
+  expect not tab.is_visible("Paused") and meters(tab) == 0.4
+}
+
+test "P pauses while the crab is gripping" with test_tabs {
+  tab = start_climbing()
+  tab.key_down("shift")
+  tab.press("p")
+  expect tab.is_visible("Paused")
+}
+
+test "holding Escape a little too long doesn't end the pause" with test_tabs {
+  tab = start_climbing()
+  tab.key_down("escape")
+  tab.key_repeat("escape")
+  expect tab.is_visible("Paused")
+}
+
+test "P goes on after a click on the pause's text" with test_tabs {
+  tab = start_climbing()
+  tab.press("p")
+  tab.click(css("dialog h2"))
+  tab.press("p")
+  expect not tab.is_visible("Paused")
+}
+
+test "each press of a pause key counts once, however long it's held and wherever the focus is"
+    with test_tabs {
+  set_time_limit(120s)
+  tab = start_climbing()
+  shrink(tab)
+  key = each("p", "escape")
+  for is_gripping in [false, true] {
+    if is_gripping { tab.key_down("shift") }
+    for place in ["Keep climbing", "Start over", css("dialog")] {
+      for is_paused in [true, false] {
+        tab.key_down(key)
+        for _ in 0..3 {
+          expect tab.is_visible("Paused") == is_paused
+          tab.key_repeat(key)
+        }
+
+        tab.key_up(key)
+        if is_paused { tab.focus(place) }
+        tab.press("ctrl+p")  // This is the browser's.
+        expect tab.is_visible("Paused") == is_paused
+      }
+    }
+  }
+}
+
+test "Escape pauses while Pause's tooltip is up" with test_tabs {
+  set_time_limit(120s)
+  tab = start_climbing()
+  tab.hover("Pause")
+  wait(500ms)
+  expect tab.is_visible(role(:tooltip))
+  tab.press("escape")
+  expect tab.is_visible("Paused")
+}
+
+test "each shortcut works at its first press, whichever tooltip is up and whatever brought it up"
+    with test_tabs {
+  set_time_limit(4m)
+  tab = start_climbing()
+  tab.resize(400, 600)
+  tab.set_frame_rate(1)
+  is_pointed_at = each(true, false)
+  for button in [css(".tools button:first-child"), css(".tools button:last-child")] {
+    for (key, result) in [("escape", "Paused"), ("p", "Paused"), ("m", "Unmute")] {
+      tab.click(css("canvas"))
+      if is_pointed_at {
+        tab.hover(button)
+      } else {
+        while not tab.is_focused(button) { tab.press("tab") }
+      }
+
+      wait(500ms)
+      expect tab.is_visible(role(:tooltip))
+      tab.press(key)
+      expect (key, tab.is_visible(result)) == (key, true)
+      wait(500ms)
+      tab.press(key)
+      expect (key, tab.is_visible(result)) == (key, false)
+    }
+  }
+}
+
+test "Space presses the pause's buttons" with test_tabs {
+  set_time_limit(120s)
+  tab = start_climbing()
+  tab.press("p")
+  tab.press("space")
+  expect not tab.is_visible("Paused") and lit(tab) == []
 }

@@ -154,8 +154,9 @@ test "the crab's own meal leaves what's spared, and it eats again once less is s
   expect climb.outcome is none and climb.advance(up, Sparing(), 25).size == min(8, 10 - eaten)
 }
 
-// These figures are from before the crab ate by itself. A portion is written as its color's key.
-test "until its energy first runs out, a careful player grows the same hair as it always has" {
+// These figures were recorded, to catch any change in how hair grows. A portion is written as its
+// color's key.
+test "until its energy first runs out, a careful player grows just this hair, and eats none of it" {
   set_time_limit(120s)
   (seed, steps, hair, budding, charring) = each(
     (1, 1138, "12,1112,11112,1111,11213,11212,11212,2222,1,1,1,1,13,113,1113,1111", 9.5057, 0.4188),

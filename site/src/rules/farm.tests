@@ -75,7 +75,8 @@ test "a color that's set to six is eaten down to six, and not at all from six or
   expect (farm.energy, farm.portions()) == (had - left, left)
 }
 
-// A meal as the ticket words it. It returns each patch's portions, with none where one was eaten.
+// A slow, plain model of the meal that README.md gives. It returns each patch's portions, with none
+// where one was eaten.
 fn plain_meal(farm: Farm, six: [Strain], all: [Strain]) -> List<List<Strain?>> {
   var arms: List<List<Strain?>> = farm.patches.map(patch => patch.portions.map(it => some(it)))
   for _ in 0..min(8, 100 - farm.energy) {
