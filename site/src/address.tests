@@ -73,6 +73,27 @@ test "an address with no chimney gets another at each visit" {
   expect chimney_climbed(tab) != first and tab.address() == "/"
 }
 
+test "an address can give its chimney a minus sign, or leading zeros" {
+  set_time_limit(120s)
+  (written, chimney) = each(("-3", "-3"), ("007", "7"))
+  tab = arrive_at("/?chimney={written}")
+  tab.click("Start climbing")
+  expect chimney_climbed(tab) == chimney
+}
+
+test "an address whose chimney isn't a number gets a random one, and stays as it is until Retry" {
+  set_time_limit(4m)
+  tab = arrive_at("/?chimney=abc")
+  tab.click("Start climbing")
+  first = chimney_climbed(tab)
+  tab.reload()
+  tab.click("Start climbing")
+  chimney = chimney_climbed(tab)
+  expect chimney.to_int() is not none and chimney != first and tab.address() == "/?chimney=abc"
+  tab.click("Retry chimney {chimney}")
+  expect tab.address() == "/?chimney={chimney}"
+}
+
 test "a click that sends Retry's link elsewhere leaves the result in this tab" {
   set_time_limit(120s)
   tab = start_climbing()

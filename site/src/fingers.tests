@@ -139,6 +139,15 @@ test "a click or a tap on Eat takes just one mouthful" {
   expect portions(tab) == grown - 16.0 and grown > 16.0
 }
 
+test "a screen reader's click on Eat takes one meal, and a right click takes none" {
+  set_time_limit(120s)
+  tab = start_dancing()
+  tab.press_in("Eat", "enter")
+  expect (energy(tab), counts(tab)) == (38.0, "11! 3 0 0 0 0")
+  tab.right_click("Eat")
+  expect (energy(tab), counts(tab), lit(tab)) == (38.0, "11! 3 0 0 0 0", ["Wave", "Grip"])
+}
+
 test "each press of a color in the Arms panel counts once, and starts no wave" {
   set_time_limit(120s)
   tab = start_climbing()
@@ -321,6 +330,34 @@ test "a tap counts beside a finger that has scrolled the pause and stayed down" 
 
 // ---- A finger that slides, scrolls or pinches hasn't tapped.
 
+test "a finger that slides 19 pixels on Pause has tapped it, and one that slides 21 hasn't" {
+  set_time_limit(120s)
+  tab = start_on_phone()
+  tab.finger_down("Grip", 30.0, 30.0)
+  for (slide, is_tap) in [(19.0, true), (21.0, false)] {
+    tab.finger_down("Pause", 10.0, 20.0, finger: 2)
+    tab.finger_move("Pause", 10.0 + slide, 20.0, finger: 2)
+    tab.finger_up(finger: 2)
+    expect (slide, tab.is_visible("Paused"), lit(tab)) == (slide, is_tap, ["Grip"])
+    if is_tap { tab.press("p") }
+    wait(1s)
+  }
+}
+
+// These two count as a finger lands, before the page can tell what it's there for.
+test "a pinching finger presses Eat, or a color in the Arms panel, as it lands" {
+  set_time_limit(120s)
+  tab = start_dancing()
+  for target in ["Eat", chip(:rust)] {
+    tab.finger_down(css("canvas"), 160.0, 250.0)
+    tab.finger_down(target, 10.0, 10.0, finger: 2)
+    tab.finger_move(css("canvas"), 160.0, 220.0, finger: 2)
+    for finger in [1, 2] { tab.finger_up(finger: finger) }
+  }
+
+  expect (energy(tab), settings(tab)) == (38.0, "none none none six none none")
+}
+
 test "scrolling the pause's list, or sliding off a row, spares nothing" {
   set_time_limit(120s)
   tab = start_climbing()
@@ -424,4 +461,16 @@ test "quick taps all count, on a button that stays or on the one beside it" {
   }
 
   expect settings(tab) == "six all none none none none"
+}
+
+test "a quick second tap that's far from the first is no double tap" {
+  set_time_limit(120s)
+  tab = start_on_phone()
+  tab.finger_down("Grip", 30.0, 30.0)
+  button = tab.bounding_box("Pause")
+  tap_with(tab, 2, "Pause")
+  wait(250ms)
+  expect tab.bounding_box(row(:orchid)).y - button.y > 400.0
+  tap_with(tab, 2, row(:orchid))
+  expect (settings(tab), tab.is_visible("Paused")) == ("none none none none none six", true)
 }

@@ -1,6 +1,6 @@
 // What each key does. The keys that are held down are in controls.tests.
 import test_tabs { css, role, wait }
-import ./playing { lit, meters, shrink, start_climbing }
+import ./playing { lit, meters, nothing_spared, settings, shrink, slow_tab, start_climbing }
 
 // ---- On every keyboard
 
@@ -112,6 +112,18 @@ test "the same key pauses and goes on, and a key that's let go meanwhile doesn't
   tab.press(key)
   wait(1s)
   expect not tab.is_visible("Paused") and meters(tab) == 0.4
+}
+
+test "no shortcut works on the title's card, and M doesn't work in a pause" with test_tabs {
+  tab = slow_tab()
+  tab.visit("/?chimney=1")
+  for key in ["m", "p", "e", "2"] { tab.press(key) }
+  tab.click("Start climbing")
+  expect not tab.is_visible("Paused") and tab.is_visible("Mute") and settings(tab) == nothing_spared
+  for key in ["p", "m", "p"] { tab.press(key) }
+  expect not tab.is_visible("Paused") and tab.is_visible("Mute")
+  tab.press("m")
+  expect tab.is_visible("Unmute")
 }
 
 test "P pauses while the crab is gripping" with test_tabs {

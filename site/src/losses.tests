@@ -1,7 +1,7 @@
 // The two ways to lose a climb, and what their cards offer.
 import test_tabs { becomes_true, css, wait }
 import ./playing {
-  hold, meters, portions, run_out_of_steam, shrink, start_climbing, start_on_first_ledge,
+  hold, meters, portions, run_out_of_steam, shrink, slow_tab, start_climbing, start_on_first_ledge,
 }
 
 with test_tabs
@@ -43,4 +43,18 @@ test "a crab that never feeds runs out of steam, on this chimney and on a new on
   tab.click("New chimney")
   run_out_of_steam(tab)
   expect tab.attribute(css("a"), "href") != "?chimney=1"
+}
+
+test "a lost climb's card gives the saved best, unless that's junk, and offers no portrait" {
+  set_time_limit(120s)
+  (saved, line) =
+    each(("170", "Your best is 170 points. Retry chimney 1"), ("junk", "Retry chimney 1"))
+  tab = slow_tab()
+  tab.store(:local, "best", saved)
+  tab.visit("/?chimney=1")
+  tab.click("Start climbing")
+  shrink(tab)
+  run_out_of_steam(tab)
+  expect tab.texts(css(".muted")) == [line] and tab.texts(css(".story button")) == ["New chimney"]
+  expect tab.stored(:local, "best") == saved
 }

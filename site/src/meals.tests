@@ -135,6 +135,20 @@ test "a climbing crab eats all that it has, and only then runs out of steam" {
 
 // ---- All the food is spared.
 
+test "a crab that's running low is told to spare less, but only until it does" {
+  set_time_limit(4m)
+  tab = start_dancing()
+  for key in ["1", "1", "2", "2"] { tab.press(key) }
+  wait(9s)
+  expect (energy(tab), counts(tab)) == (19.0, "31! 11! 0 0 0 0")
+  expect tab.texts(css(".advice"))
+    == ["You're running low, and all your food is spared. Spare less!"]
+  tab.press("1")
+  wait(1s)
+  expect (energy(tab), counts(tab)) == (17.0, "33! 11! 0 0 0 0")
+  expect tab.texts(css(".advice")) == ["That's the spot. Keep dancing!"]
+}
+
 test "a crab with no energy and only spared food hasn't lost, and is told to spare less" {
   set_time_limit(4m)
   tab = start_dancing()
