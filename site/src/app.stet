@@ -19,72 +19,10 @@ with chimes.Speaker = chimes.WebAudio {}
 // A longer gap between frames counts as this many milliseconds.
 const longest_frame = 250
 
-// A pinch can end a hair short of all the way out. Up to this zoom, only the margins are lost.
-const least_zoom = 1.01
-
-var is_zoomed = false
-
-task follow_zoom {
-  viewport = window.visual_viewport else return
-  loop {
-    @is_zoomed = viewport.scale > least_zoom
-    _ = await viewport.next_resize()
-  }
-}
-
-// Returns whether the key is the game's alone, so that the browser mustn't act on it.
-fn key_down(event: KeyEvent) -> Bool {
-  is_paused = game.phase == :paused
-  if not (game.is_playing or is_paused) { return false }
-  shortcut = keyboard.shortcut_for(event) else return controls.key_down(event, is_paused)
-
-  // A repeat does nothing, but left to the browser, a held Escape would close the dialog.
-  if event.repeat { return true }
-  match shortcut {
-    :eat => game.eat()
-    :pause => if is_paused { game.play() } else { game.pause() }
-    :mute => if not is_paused { chimes.toggle() }
-    :spare(strain) => game.spare(strain)
-  }
-
-  true
-}
-
-// These listen at the window and before anything else, since a dialog keeps keys to itself, and a
-// tooltip takes Escape.
 fn listen() {
-  window.on_keydown(event => hear(event, key => key_down(key)), capture: true)
-  window.on_keyup(event => hear(event, key => controls.key_up(key)), capture: true)
-  window.on_pointerup(event => controls.lift(event.pointer_id), capture: true)
-  window.on_pointercancel(event => controls.lift(event.pointer_id), capture: true)
-
-  // The page hears nothing while the browser's own menu is open.
-  window.on_contextmenu(event => if not event.default_prevented { controls.release_all() })
+  keyboard.listen()
+  controls.listen()
   fingers.listen()
-}
-
-// A finger that was down before a card or the pause opened presses nothing when it lifts.
-task forget_fingers {
-  run while not game.is_playing
-  restart on game.phase
-
-  fingers.forget()
-}
-
-fn hear(event: KeyboardEvent, takes: fn(KeyEvent) -> Bool) {
-  // Stet may send a copy of a press on to the dialog, and that mustn't count as a second.
-  if not event.is_trusted { return }
-  key = KeyEvent {
-    key: event.key,
-    code: event.code,
-    shift: event.shift_key,
-    ctrl: event.ctrl_key,
-    alt: event.alt_key,
-    meta: event.meta_key,
-    repeat: event.repeat,
-  }
-
-  if takes(key) { event.prevent_default() }
 }
 
 fn animate(canvas: HTMLCanvasElement) {
@@ -101,13 +39,13 @@ fn animate(canvas: HTMLCanvasElement) {
 }
 
 view Page() {
-  <main class="dark" class.zoomed={@is_zoomed} on.mount={listen()}>
+  <main class="dark" class.zoomed={fingers.is_zoomed} on.mount={listen()}>
     <canvas
       role="img"
       aria-label="A yeti crab on a chimney, beside a hot plume"
       on.mount={await animate(element)}
-      on.pointerdown={controls.press(event, controls.in_water(event))}
-      on.pointermove={controls.drag(event, controls.in_water(event))}
+      on.pointerdown={controls.hold_pointer(event, controls.in_water(event))}
+      on.pointermove={controls.move_pointer(event, controls.in_water(event))}
       on.contextmenu={event.prevent_default()}
     ></canvas>
     if game.phase == :title {

@@ -1,6 +1,6 @@
 // The six colors, with how much there is of each and how much is spared. A press spares more.
 import icons { Icon }
-import ./fingers
+import ./fingers { InstantButton }
 import ./game
 import ./keyboard
 import ./rules/verdict { points_per_portion, portions_for_a_color }
@@ -27,22 +27,19 @@ pub view Chips() {
   </div>
 }
 
-// Like Eat, this counts as soon as it's pressed.
 view Chip(strain: Strain) {
   live portions = portions_of(strain)
   live spared = game.sparing.of(strain)
 
-  <button
+  <InstantButton
     class="plain strain-{strain.name}"
     aria-label="{strain.label}, {@portions} {unit_for(@portions)}, spare {@spared.label}"
-    tabindex="-1"
-    on.pointerdown={if fingers.presses(event) { game.spare(strain) }}
-    on.click={if event.click_count == 0 { game.spare(strain) }}
+    on.press={game.spare(strain)}
   >
     <span class="initials">{strain.label.first_bytes(2)}</span>
     <Count portions={@portions}/>
     <span class="setting spares-{@spared.name}">{@spared.label}</span>
-  </button>
+  </InstantButton>
 }
 
 // The pause's list.

@@ -1,14 +1,16 @@
-// What the player is holding down.
+// What the player is holding down, with keys and with pointers.
+import browser
 import ./draw/camera { Camera }
-import ./keyboard { Control, control_for }
 import ./rules/climber { Intent }
 import ./rules/vector { Vector }
 
-// A pointer can press a pixel of the canvas, the stick or a button. The stick's rim is 1 from its
-// middle.
-pub type Press = water(Vector) | stick(Vector) | button(Control)
+pub type Control = left | right | up | down | wave | grip
 
-fn Press.holds(self, control: Control) -> Bool {
+// A pointer can hold a pixel of the canvas, the stick or a button. The stick's rim is 1 from its
+// middle.
+pub type Hold = water(Vector) | stick(Vector) | button(Control)
+
+fn Hold.works(self, control: Control) -> Bool {
   match (self, control) {
     (:water(_), :wave) => true
     (:stick(push), :left) => push.x < -0.3
@@ -21,60 +23,56 @@ fn Press.holds(self, control: Control) -> Bool {
 }
 
 // These go by each key's code and each pointer's id, so that letting go of one leaves the rest.
-var keys = Set<Text>()
-var presses = Map<Int, Press>()
+var keys = Map<Text, Control>()
+var pointers = Map<Int, Hold>()
 
-// Returns whether the key is the game's alone, so that the browser mustn't act on it.
-pub fn key_down(event: KeyEvent, is_paused: Bool) -> Bool {
-  control = control_for(event.code) else return false
-  if event.ctrl or event.meta or event.alt { return false }
+// A pointer may be let go anywhere, even over the pause, so this listens at the window.
+pub fn listen() {
+  window.on_pointerup(event => release_pointer(event.pointer_id), capture: true)
+  window.on_pointercancel(event => release_pointer(event.pointer_id), capture: true)
 
-  // In a pause the arrows still scroll, and a new Space presses a button. A held one mustn't.
-  if is_paused and control == :wave { return @keys.has(event.code) }
-  @keys.add(event.code)
-  not is_paused
+  // The page hears nothing while the browser's own menu is open.
+  window.on_contextmenu(event => if not event.default_prevented { release_all() })
 }
 
-// Returns the same. Letting go of a held Space would otherwise press the button that has the focus.
-pub fn key_up(event: KeyEvent) -> Bool {
-  was_held = @keys.has(event.code)
-  @keys.retain(code => not keyboard.lets_go(event, code))
-  was_held
-}
+pub fn hold_key(code: Str, control: Control) { @keys[code] = control }
 
-pub fn in_water(event: PointerEvent) -> Press { :water(Vector(event.x, event.y)) }
+pub fn is_key_held(code: Str) -> Bool { @keys.has(code) }
 
-pub fn on_stick(event: PointerEvent) -> Press {
+pub fn release_keys(is_let_go: fn(Str) -> Bool) { @keys.retain((code, _) => not is_let_go(code)) }
+
+pub fn in_water(event: PointerEvent) -> Hold { :water(Vector(event.x, event.y)) }
+
+pub fn on_stick(event: PointerEvent) -> Hold {
   :stick(Vector(2.0 * event.x / event.width - 1.0, 1.0 - 2.0 * event.y / event.height))
 }
 
-pub fn press(event: PointerEvent, pressed: Press) {
-  if event.button == 0 { @presses[event.id] = pressed }
+pub fn hold_pointer(event: PointerEvent, hold: Hold) {
+  if event.button == 0 { @pointers[event.id] = hold }
 }
 
-pub fn drag(event: PointerEvent, pressed: Press) {
-  if @presses.has(event.id) { @presses[event.id] = pressed }
+pub fn move_pointer(event: PointerEvent, hold: Hold) {
+  if @pointers.has(event.id) { @pointers[event.id] = hold }
 }
 
-pub fn lift(pointer: Int) { @presses.retain((id, _) => id != pointer) }
+fn release_pointer(pointer: Int) { @pointers.retain((id, _) => id != pointer) }
 
 pub fn release_all() {
-  @keys = Set()
-  @presses = Map()
+  @keys = Map()
+  @pointers = Map()
 }
 
 pub fn is_held(control: Control) -> Bool {
-  @keys.any(code => control_for(code) == control)
-    or @presses.any((_, pressed) => pressed.holds(control))
+  @keys.any((_, held) => held == control) or @pointers.any((_, hold) => hold.works(control))
 }
 
 fn axis(backward: Control, forward: Control) -> F64 {
   (if is_held(forward) { 1.0 } else { 0.0 }) - (if is_held(backward) { 1.0 } else { 0.0 })
 }
 
-fn pressed_pixel() -> Vector? {
-  for _, pressed in @presses {
-    if pressed is :water(pixel) { return pixel }
+fn held_pixel() -> Vector? {
+  for _, hold in @pointers {
+    if hold is :water(pixel) { return pixel }
   }
 
   none
@@ -84,7 +82,7 @@ fn pressed_pixel() -> Vector? {
 pub fn intent(camera: Camera, body: Vector) -> Intent {
   Intent {
     heading: Vector(axis(:left, :right), axis(:down, :up)),
-    target: pressed_pixel().map(pixel => camera.place_at(pixel) - body),
+    target: held_pixel().map(pixel => camera.place_at(pixel) - body),
     is_waving: is_held(:wave),
     is_gripping: is_held(:grip),
   }

@@ -81,19 +81,19 @@ test "a touch that's interrupted lets go of everything" {
 }
 
 // Something that a player can hold down, and the control that it lights.
-table Hold    | lights: Str {
-  left        | "left"
-  up          | "up"
-  space       | "Wave"
-  shift       | "Grip"
-  stick       | "right"
-  water       | "Wave"
-  grip_button | "Grip"
+table Holdable | lights: Str {
+  left         | "left"
+  up           | "up"
+  space        | "Wave"
+  shift        | "Grip"
+  stick        | "right"
+  water        | "Wave"
+  grip_button  | "Grip"
 }
 
-fn Hold.is_key(self) -> Bool { self is :left | :up | :space | :shift }
+fn Holdable.is_key(self) -> Bool { self is :left | :up | :space | :shift }
 
-fn Hold.start(self, tab: BrowserTab) {
+fn Holdable.start(self, tab: BrowserTab) {
   match self {
     :stick => tab.finger_down(css(".stick"), 100.0, 60.0, finger: Int(self))
     :water => tab.finger_down(css("canvas"), 200.0, 250.0, finger: Int(self))
@@ -102,7 +102,7 @@ fn Hold.start(self, tab: BrowserTab) {
   }
 }
 
-fn Hold.end(self, tab: BrowserTab) {
+fn Holdable.end(self, tab: BrowserTab) {
   if @is_key() { tab.key_up(@name) } else { tab.finger_up(finger: Int(self)) }
 }
 
@@ -118,9 +118,9 @@ test "whatever is pressed, let go or paused, and in any order, just what's held 
   tab = start_climbing()
   tab.resize(400, 600)
   tab.set_frame_rate(1)
-  var rng = random.new(each(1, 2)), held = List<Hold>(), is_paused = false
+  var rng = random.new(each(1, 2)), held = List<Holdable>(), is_paused = false
   for step in 0..150 {
-    chosen = Hold.all[rng.below(Hold.all.size)]
+    chosen = Holdable.all[rng.below(Holdable.all.size)]
     match rng.below(20) {
       0 => {
         tab.hide()

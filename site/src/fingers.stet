@@ -3,6 +3,7 @@
 //
 // This goes by touch events, since there are no pointer events beside a finger that has scrolled.
 import browser
+import ./game
 import ./rules/vector { Vector }
 
 // A tap ends within this many of the screen's pixels of where it began.
@@ -11,6 +12,12 @@ const tap_slack = 20.0
 // The second half of a double tap begins within this time, and this many pixels, of the first.
 const double_tap_time = 500ms
 const double_tap_slack = 40.0
+
+// A pinch can end a hair short of all the way out. Up to this zoom, only the margins are lost.
+const least_zoom = 1.01
+
+// While the page is zoomed in, a pinch anywhere on it is the browser's.
+pub var is_zoomed = false
 
 // A finger as it went down, at `start` on the screen and `place` in the page, over `covered`.
 data Finger { start: Vector, place: Vector, covered: Element, zoom: F64? }
@@ -42,8 +49,24 @@ task hear_lift_from_removed {
   part.on_touchend(event => if not part.is_connected { prevent_click(event) })
 }
 
+// A finger that was down before a card or the pause opened presses nothing when it lifts.
+task forget_when_covered {
+  run while not game.is_playing
+  restart on game.phase
+
+  forget()
+}
+
 // After this, the fingers that are down press nothing when they lift.
-pub fn forget() { @fingers = Map() }
+fn forget() { @fingers = Map() }
+
+task follow_zoom {
+  viewport = window.visual_viewport else return
+  loop {
+    @is_zoomed = viewport.scale > least_zoom
+    _ = await viewport.next_resize()
+  }
+}
 
 // A button counts as one thing, whichever of its parts is touched.
 fn thing_at(place: Vector) -> Element? {
@@ -68,12 +91,6 @@ fn is_stray_repeat(place: Vector) -> Bool {
   Clock.monotonic() - lifted < double_tap_time
     and (place - first.place).length() <= double_tap_slack
     and not first.is_on_same_thing()
-}
-
-// Whether a pointer that goes down presses a button that doesn't wait for a click.
-pub fn presses(event: PointerEvent) -> Bool {
-  event.button == 0
-    and not (event.touch and is_stray_repeat(Vector(event.client_x, event.client_y)))
 }
 
 fn put_down(event: TouchEvent) {
@@ -120,4 +137,22 @@ action click(touch: Touch) {
       client_y: touch.client_y,
     )
   )
+}
+
+// A button that counts as soon as a pointer goes down on it, and ignores the click that follows. A
+// screen reader or a key sends only a click, and that one has a count of 0.
+pub view InstantButton(children: view(), on.press, ...button) {
+  <button
+    tabindex="-1"
+    on.pointerdown={if counts_as_press(event) { on.press() }}
+    on.click={if event.click_count == 0 { on.press() }}
+    ...
+  >
+    children()
+  </button>
+}
+
+fn counts_as_press(event: PointerEvent) -> Bool {
+  event.button == 0
+    and not (event.touch and is_stray_repeat(Vector(event.client_x, event.client_y)))
 }

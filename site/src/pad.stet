@@ -1,9 +1,8 @@
 // The controls on the screen. They also name the keys, and light up with them.
 import icons { Icon }
-import ./controls
-import ./fingers
+import ./controls { Control }
+import ./fingers { InstantButton }
 import ./game
-import ./keyboard { Control }
 
 pub view Pad() {
   live meal = game.next_meal.size
@@ -12,18 +11,10 @@ pub view Pad() {
     <Stick/>
     <HoldButton control={:wave} label="Wave" key_name="Space"/>
     <HoldButton control={:grip} label="Grip" key_name="Shift"/>
-    // This counts as soon as it's pressed. A click with no count is a screen reader's.
-    <button
-      class="panel"
-      aria-label="Eat"
-      tabindex="-1"
-      disabled={@meal == 0}
-      on.pointerdown={if fingers.presses(event) { game.eat() }}
-      on.click={if event.click_count == 0 { game.eat() }}
-    >
+    <InstantButton class="panel" aria-label="Eat" disabled={@meal == 0} on.press={game.eat()}>
       if @meal == 0 { "Eat" } else { "Eat {@meal}" }
       <kbd class="for-keys">"E"</kbd>
-    </button>
+    </InstantButton>
   </div>
 }
 
@@ -31,8 +22,8 @@ view Stick() {
   <div
     class="panel stick"
     aria-hidden="true"
-    on.pointerdown={controls.press(event, controls.on_stick(event))}
-    on.pointermove={controls.drag(event, controls.on_stick(event))}
+    on.pointerdown={controls.hold_pointer(event, controls.on_stick(event))}
+    on.pointermove={controls.move_pointer(event, controls.on_stick(event))}
   >
     <span class="up" class.held={controls.is_held(:up)}><Icon name={icons.arrow_up}/></span>
     <span class="left" class.held={controls.is_held(:left)}><Icon name={icons.arrow_left}/></span>
@@ -49,8 +40,8 @@ view HoldButton(control: Control, label: Str, key_name: Str) {
     class.held={controls.is_held(control)}
     aria-label={label}
     tabindex="-1"
-    on.pointerdown={controls.press(event, :button(control))}
-    on.pointermove={controls.drag(event, :button(control))}
+    on.pointerdown={controls.hold_pointer(event, :button(control))}
+    on.pointermove={controls.move_pointer(event, :button(control))}
   >
     {label} <kbd class="for-keys">{key_name}</kbd>
   </button>
