@@ -33,7 +33,7 @@ fn animate(canvas: HTMLCanvasElement) {
     now = (await Window.next_frame()).round()
     screen = Vector(F64(max(1, canvas.client_width)), F64(max(1, canvas.client_height)))
     game.advance((now - last_frame).to_int_clamped(0, longest_frame), screen, hud.advice_top())
-    scene.draw(pen, game.climb, game.flashes, game.camera)
+    scene.draw(pen, game.climb, game.sparks, game.camera)
     last_frame = now
   }
 }

@@ -3,7 +3,7 @@ import test_tabs { BrowserTab, TestColor, css, open_tab, wait }
 import ./draw/camera { Camera }
 import ./playing { hold, start_on_first_ledge }
 import ./rules/chimney { Ledge }
-import ./rules/climb { Climb, play }
+import ./rules/climb { Climb, advance_for }
 import ./rules/climber { Intent }
 import ./rules/farm { Bite }
 import ./rules/sparing { Sparing, spare }
@@ -17,10 +17,10 @@ fn dance() -> (BrowserTab, Climb) {
   tab = start_on_first_ledge()
   hold(tab, ["shift", "space"], 7s)
   var climb = Climb(1)
-  play(edit climb, Intent {}, 500ms)
-  play(edit climb, Intent { heading: Vector(0.0, 1.0) }, 2500ms)
-  play(edit climb, Intent { heading: Vector(-1.0, 0.0) }, 250ms)
-  play(edit climb, Intent { is_waving: true, is_gripping: true }, 7s)
+  advance_for(edit climb, Intent {}, 500ms)
+  advance_for(edit climb, Intent { heading: Vector(0.0, 1.0) }, 2500ms)
+  advance_for(edit climb, Intent { heading: Vector(-1.0, 0.0) }, 250ms)
+  advance_for(edit climb, Intent { is_waving: true, is_gripping: true }, 7s)
   (tab, climb)
 }
 
@@ -96,7 +96,7 @@ test "the crumbs have the color that was eaten, and not that of the spared tips 
   (tab, danced) = dance()
   var climb = danced
   hold(tab, ["shift", "space"], 3s)
-  play(edit climb, Intent { is_waving: true, is_gripping: true }, 3s)
+  advance_for(edit climb, Intent { is_waving: true, is_gripping: true }, 3s)
   for key in ["2", "2", "e"] { tab.press(key) }
   meal = climb.eat(spare(all: [:brimstone]))
   starts = meal.map(bite => climb.player.crab.pose.patch_spot(bite.patch))
@@ -104,7 +104,7 @@ test "the crumbs have the color that was eaten, and not that of the spared tips 
 
   // After 500 of their 700 milliseconds, they're 25/49 of the way to the mouth.
   wait(500ms)
-  play(edit climb, Intent {}, 500ms)
+  advance_for(edit climb, Intent {}, 500ms)
   for start in starts {
     crumb = start.mixed(climb.player.crab.pose.body(), 25.0 / 49.0)
     expect has_color_of(color_at(tab, climb, crumb), :seafoam)
@@ -121,9 +121,9 @@ test "the crab's own meal has crumbs in the colors that it ate" {
 
   // That's in the last frame of these. Half a second on, the crumbs are clear of the arms' sparks.
   hold(tab, ["shift", "space"], 26s)
-  play(edit climb, dancing, 26s)
+  advance_for(edit climb, dancing, 26s)
   wait(500ms)
-  play(edit climb, Intent {}, 500ms)
+  advance_for(edit climb, Intent {}, 500ms)
   age = (climb.sea.seconds - ahead.sea.seconds) / 0.7
   for bite in meal {
     // Of a patch's crumbs, the outermost is on top.

@@ -19,7 +19,7 @@ pub view Title() {
       </p>
       <Instructions/>
     </div>
-    <button class="primary" autofocus on.click={game.play()}>"Start climbing"</button>
+    <button class="primary" autofocus on.click={game.go_on()}>"Start climbing"</button>
   </section>
 }
 
@@ -53,7 +53,7 @@ view Instructions() {
 }
 
 pub view Paused() {
-  <dialog.Dialog aria-label="Paused" on.close={game.play()}>
+  <dialog.Dialog aria-label="Paused" on.close={game.go_on()}>
     <div class="stack">
       <h2>"Paused"</h2>
       <Instructions/>
@@ -63,7 +63,7 @@ pub view Paused() {
       <colors.Rows/>
       <footer>
         <button on.click={game.start_over()}>"Start over"</button>
-        <button class="primary" autofocus on.click={game.play()}>"Keep climbing"</button>
+        <button class="primary" autofocus on.click={game.go_on()}>"Keep climbing"</button>
       </footer>
     </div>
   </dialog.Dialog>

@@ -27,7 +27,7 @@ pub fn wake() {
 pub fn toggle() { @muting.set(not @is_muted) }
 
 // Only the first few items are played, one after another, so that a burst isn't loud.
-pub fn play(news: [News]) {
+pub fn ring_out(news: [News]) {
   for i, item in news[..min(news.size, 4)] {
     delay = 0.08 * F64(i)
     match item {

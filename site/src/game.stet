@@ -22,7 +22,7 @@ live named_seed = router.query("chimney")?.to_int()
 pub var seed = @named_seed else random_seed()
 pub var climb = Climb(@seed)
 pub var camera = Camera.following(Vector {}, Vector(1.0, 1.0), 1.0)
-pub var flashes = List<Spark>()
+pub var sparks = List<Spark>()
 
 // This lasts from one climb to the next.
 pub var sparing = Sparing()
@@ -35,20 +35,21 @@ pub live best_points = @best.value
 
 pub fn random_seed() -> Int { Random.below(10_000) }
 
-pub fn play() {
+// Leaves the title or the pause.
+pub fn go_on() {
   chimes.wake()
   @phase = :climbing
 }
 
 pub fn start_over() {
   set_up(@seed)
-  play()
+  go_on()
 }
 
 pub fn start_on(chosen: Int) {
   set_up(chosen)
   router.replace("?chimney={chosen}")
-  play()
+  go_on()
 }
 
 // Back and Forward can change the address without loading the page again.
@@ -64,7 +65,7 @@ task follow_address {
 fn set_up(chosen: Int) {
   @seed = chosen
   @climb = Climb(chosen)
-  @flashes = []
+  @sparks = []
   @camera = Camera.following(@climb.player.crab.pose.feet, @camera.screen, @camera.screen.y)
   controls.release_all()
 }
@@ -93,9 +94,9 @@ pub fn spare(strain: Strain) { @sparing.cycle(strain) }
 
 fn announce(changes: [News]) {
   now = @climb.sea.seconds
-  @flashes.retain(spark => now - spark.born < spark_seconds)
-  for change in changes { @flashes.push(Spark { news: change, born: now }) }
-  chimes.play(changes)
+  @sparks.retain(spark => now - spark.born < spark_seconds)
+  for change in changes { @sparks.push(Spark { news: change, born: now }) }
+  chimes.ring_out(changes)
 }
 
 // `screen` is the canvas's size, and `advice_top` is how far down it the advice begins, if it

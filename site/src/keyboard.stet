@@ -39,7 +39,7 @@ fn key_down(event: KeyEvent) -> Bool {
   if event.repeat { return true }
   match shortcut {
     :eat => game.eat()
-    :pause => if is_paused { game.play() } else { game.pause() }
+    :pause => if is_paused { game.go_on() } else { game.pause() }
     :mute => if not is_paused { chimes.toggle() }
     :spare(strain) => game.spare(strain)
   }

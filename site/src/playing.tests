@@ -1,6 +1,6 @@
 // Helpers for the page's tests.
 import test_tabs { BrowserTab, css, open_blank_tab, wait }
-import ./rules/climb { Climb, careful_intent, play }
+import ./rules/climb { Climb, advance_for, careful_intent }
 import ./rules/climber { Intent }
 import ./rules/sparing { Sparing }
 import ./rules/water { Strain }
@@ -152,7 +152,7 @@ pub fn climb_to_summit(
   ends_on_stick: Bool = false,
 ) -> Climb {
   var climb = Climb(1), held = List<Text>()
-  play(edit climb, Intent {}, 500ms)
+  advance_for(edit climb, Intent {}, 500ms)
   shrink(tab)
   while climb.outcome is none {
     if presses_eat and climb.player.crab.farm.energy < 5 {
@@ -163,7 +163,7 @@ pub fn climb_to_summit(
     }
 
     intent = careful_intent(climb)
-    play(edit climb, intent, 250ms, sparing: sparing)
+    advance_for(edit climb, intent, 250ms, sparing: sparing)
     var keys = keys_for(intent)
     if ends_on_stick and climb.outcome is not none {
       tab.resize(390, 800)

@@ -20,7 +20,7 @@ pub fn Scene.new() -> Scene {
   Scene { rock: Rock(), plume_sheet: document.create_element("canvas") }
 }
 
-pub fn Scene.draw(edit self, pen: Pen, climb: Climb, flashes: [Spark], camera: Camera) {
+pub fn Scene.draw(edit self, pen: Pen, climb: Climb, sparks: [Spark], camera: Camera) {
   look_through(pen, camera)
   abyss.draw_distance(pen, camera)
   @rock.draw(pen, camera)
@@ -40,7 +40,7 @@ pub fn Scene.draw(edit self, pen: Pen, climb: Climb, flashes: [Spark], camera: C
   }
 
   draw_crabs(pen, climb, camera)
-  for spark in flashes {
+  for spark in sparks {
     spark.draw(pen, climb.player.crab.pose.body(), climb.sea.seconds)
   }
 

@@ -1,4 +1,4 @@
-import ./climb { careful_intent, grow_food, play, put_player, scorch_player, tire_player }
+import ./climb { advance_for, careful_intent, grow_food, put_player, scorch_player, tire_player }
 import ./climber { Intent }
 import ./sparing { spare }
 import ./vector { Vector }
@@ -43,7 +43,7 @@ test "a crab with food is warned of hunger only once it has eaten it all" {
   var climb = Climb(1)
   grow_food(edit climb, 1)
   put_player(edit climb, Vector(400.0, 0.0))
-  play(edit climb, Intent {}, 2s)
+  advance_for(edit climb, Intent {}, 2s)
   expect heard(edit climb, Intent { is_gripping: true }, 35s) == [:out_of_reach]
   expect climb.player.crab.farm.energy < 5 and climb.player.crab.farm.portions() > 0
   expect heard(edit climb, Intent { is_gripping: true }, 10s) == [:out_of_reach, :starving]
@@ -55,7 +55,7 @@ test "with edible food, low energy or none makes no difference to the advice" {
   var climb = Climb(1), seen = Set<Advice>()
   grow_food(edit climb, 1)
   for _ in 0..100 {
-    play(edit climb, careful_intent(climb), 250ms)
+    advance_for(edit climb, careful_intent(climb), 250ms)
     var tired = copy climb
     while tired.player.crab.farm.energy > 0 {
       tire_player(edit tired)
@@ -72,7 +72,7 @@ test "a crab is told to spare less, but only if it has food and it's all spared"
   var climb = Climb(1)
   grow_food(edit climb, 1)
   put_player(edit climb, Vector(400.0, 0.0))
-  play(edit climb, Intent {}, 2s)
+  advance_for(edit climb, Intent {}, 2s)
   grown = Strain.all.filter(strain => climb.player.crab.farm.portions_of(strain) > 0)
   (sparing, wanted): (Sparing, List<Advice>) = each(
     (spare(all: grown), [:out_of_reach, :hungry_sparing, :spent_sparing]),
@@ -92,9 +92,9 @@ test "a crab with bare arms is told to grow food, whatever is spared" {
 
 test "a crab whose hair in the fringe can't grow is told to try another reach" {
   var climb = Climb(1)
-  play(edit climb, Intent { heading: Vector(0.0, 1.0) }, 2400ms)
+  advance_for(edit climb, Intent { heading: Vector(0.0, 1.0) }, 2400ms)
   scorch_player(edit climb)
   gentle = Intent { is_waving: true, is_gripping: true, target: Vector(-20.0, 100.0) }
-  play(edit climb, gentle, 500ms)
+  advance_for(edit climb, gentle, 500ms)
   expect heard(edit climb, gentle, 2s) == [:sated]
 }

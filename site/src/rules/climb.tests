@@ -6,7 +6,12 @@ import ./water { Strain }
 
 const up = Intent { heading: Vector(0.0, 1.0) }
 
-pub fn play(edit climb: Climb, intent: Intent, time: Duration, sparing: Sparing = Sparing()) {
+pub fn advance_for(
+  edit climb: Climb,
+  intent: Intent,
+  time: Duration,
+  sparing: Sparing = Sparing(),
+) {
   for _ in 0..time.ms() / 25 { _ = climb.advance(intent, sparing, 25) }
 }
 
@@ -45,7 +50,7 @@ pub fn careful_intent(climb: Climb) -> Intent {
 
 pub fn grow_food(edit climb: Climb, portions: Int) {
   while climb.player.crab.farm.portions() < portions {
-    play(edit climb, careful_intent(climb), 25ms)
+    advance_for(edit climb, careful_intent(climb), 25ms)
   }
 }
 
@@ -53,7 +58,7 @@ fn careful_climb(seed: Int) -> Climb {
   var climb = Climb(seed)
   while climb.outcome is none and climb.sea.seconds < 300.0 {
     if climb.player.crab.farm.energy < 5 { _ = climb.eat(Sparing()) }
-    play(edit climb, careful_intent(climb), 25ms)
+    advance_for(edit climb, careful_intent(climb), 25ms)
     expect_sound_player(climb)
   }
 
@@ -66,20 +71,20 @@ test "a careful player gets to the summit with colorful arms, which then stay as
   grown = climb.player.crab.farm
   expect climb.outcome == :summit and Verdict.of(grown).colors >= 2
 
-  play(edit climb, Intent { is_waving: true }, 5s)
+  advance_for(edit climb, Intent { is_waving: true }, 5s)
   expect climb.eat(Sparing()).size == 0 and climb.player.crab.farm == grown
 }
 
 test "a player who never feeds starves on the way" {
   var climb = Climb(1)
-  play(edit climb, Intent { heading: Vector(1.0, 1.0) }, 20s)
+  advance_for(edit climb, Intent { heading: Vector(1.0, 1.0) }, 20s)
   expect climb.outcome == :starved and climb.meters() < 8.0
 }
 
 test "a player who stays in the smoke overheats" {
   var climb = Climb(1)
   put_player(edit climb, Vector(0.0, 150.0))
-  play(edit climb, Intent {}, 6s)
+  advance_for(edit climb, Intent {}, 6s)
   expect climb.outcome == :overheated
 }
 
@@ -88,10 +93,10 @@ test "a crab with no energy and only spared food can't climb until it eats" {
   grow_food(edit climb, 8)
   for _ in 0..first_energy { climb.player.crab.farm.tire() }
   height = climb.meters()
-  play(edit climb, up, 500ms, sparing: spare(all: Strain.all))
+  advance_for(edit climb, up, 500ms, sparing: spare(all: Strain.all))
   expect climb.meters() == height and climb.outcome is none
   expect climb.eat(Sparing()).size == 8
-  play(edit climb, up, 500ms)
+  advance_for(edit climb, up, 500ms)
   expect climb.meters() > height
 }
 
@@ -101,7 +106,7 @@ test "a crab with no energy can't wave or grip, but can still get out of the way
   for _ in 0..first_energy { climb.player.crab.farm.tire() }
   start = climb.player.crab.pose.feet
   everything = Intent { heading: Vector(1.0, -1.0), is_waving: true, is_gripping: true }
-  play(edit climb, everything, 1s, sparing: spare(all: Strain.all))
+  advance_for(edit climb, everything, 1s, sparing: spare(all: Strain.all))
   expect (climb.player.crab.pose.feet - start - Vector(135.0, -78.0)).length() < 0.001
   expect not climb.player.crab.pose.reach.is_waving and climb.outcome is none
 }
@@ -131,7 +136,7 @@ test "a crab whose energy runs out just as it gets to the summit doesn't eat, an
   var climb = about_to_run_out(2999.0, ten_seafoam)
   expect climb.player.crab.waters(climb.sea).all(water => water.degrees < 8)
   expect climb.advance(up, Sparing(), 25).is_empty() and climb.outcome == :summit
-  play(edit climb, up, 1s)
+  advance_for(edit climb, up, 1s)
   farm = climb.player.crab.farm
   expect (farm.energy, farm.portions(), Verdict.of(farm).points()) == (0, 10, 40)
 }
@@ -141,7 +146,7 @@ test "a crab whose energy runs out just as it overheats doesn't eat" {
   put_player(edit climb, Vector(0.0, 150.0))
   climb.player.heat = 0.9999
   expect climb.advance(Intent {}, Sparing(), 25).is_empty() and climb.outcome == :overheated
-  play(edit climb, Intent {}, 1s)
+  advance_for(edit climb, Intent {}, 1s)
   expect climb.player.crab.farm.energy == 0 and climb.player.crab.farm.portions() > 0
 }
 
@@ -149,7 +154,7 @@ test "the crab's own meal leaves what's spared, and it eats again once less is s
   (sparing, eaten) = each((spare(six: [:seafoam]), 4), (spare(all: [:seafoam]), 0))
   var climb = about_to_run_out(500.0, ten_seafoam)
   expect climb.advance(up, sparing, 25).size == eaten
-  play(edit climb, up, 3s, sparing: sparing)
+  advance_for(edit climb, up, 3s, sparing: sparing)
   expect (climb.player.crab.farm.energy, climb.player.crab.farm.portions()) == (0, 10 - eaten)
   expect climb.outcome is none and climb.advance(up, Sparing(), 25).size == min(8, 10 - eaten)
 }

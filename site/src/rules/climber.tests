@@ -16,7 +16,7 @@ fn scene_at(x: F64, y: F64) -> Scene {
 }
 
 // The plume is kept from moving.
-fn Scene.play(edit self, intent: Intent, time: Duration) {
+fn Scene.advance_for(edit self, intent: Intent, time: Duration) {
   for _ in 0..time.ms() / 20 { @climber.advance(intent, edit @sea, edit @colony, 0.02) }
 }
 
@@ -24,11 +24,11 @@ fn Scene.feet(self) -> Vector { @climber.crab.pose.feet }
 
 test "a crab that stops near a ledge grips it, sidesteps along it, and walks off its end" {
   var scene = scene_at(300.0, 100.0)
-  scene.play(up, 1s)
+  scene.advance_for(up, 1s)
   expect scene.colony.player_ledge is none
-  scene.play(left, 540ms)
+  scene.advance_for(left, 540ms)
   expect scene.colony.player_ledge == 0 and scene.feet().y == 200.0
-  scene.play(left, 100ms)
+  scene.advance_for(left, 100ms)
   expect scene.colony.player_ledge is none
 }
 
@@ -36,43 +36,43 @@ test "a ledge that a neighbor holds can't be gripped" {
   var scene = scene_at(300.0, 190.0)
   scene.colony = Colony(scene.colony.ledges, [scene.colony.ledges[0].spot])
   _ = scene.colony.move(0, [1, 0], 1)
-  scene.play(Intent {}, 1s)
+  scene.advance_for(Intent {}, 1s)
   expect scene.colony.player_ledge is none and scene.feet().y == 190.0
 }
 
 test "waving stirs the water and pushes the crab away, until it falls to the ledge below" {
   var scene = scene_at(300.0, 350.0)
-  scene.play(wave, 4s)
+  scene.advance_for(wave, 4s)
   expect scene.climber.lean > 0.5 and scene.colony.player_ledge == 1
   expect scene.sea.eddies.size == 9
-  scene.play(wave, 1500ms)
+  scene.advance_for(wave, 1500ms)
   expect scene.climber.is_falling() and scene.colony.player_ledge is none
-  scene.play(Intent {}, 1s)
+  scene.advance_for(Intent {}, 1s)
   expect scene.colony.player_ledge == 0 and scene.climber.lean == 0.0
 }
 
 test "reaching to the right pushes the crab to the left" {
   var scene = scene_at(300.0, 350.0)
-  scene.play(Intent { ..wave, target: Vector(100.0, 0.0) }, 3s)
+  scene.advance_for(Intent { ..wave, target: Vector(100.0, 0.0) }, 3s)
   expect scene.climber.lean < -0.3
 }
 
 test "bare rock gives way sooner than a ledge" {
   var scene = scene_at(300.0, 800.0)
-  scene.play(wave, 2500ms)
+  scene.advance_for(wave, 2500ms)
   expect scene.climber.is_falling()
 }
 
 test "resting or gripping brings back the balance" {
   var scene = scene_at(300.0, 350.0)
-  scene.play(wave, 4s)
-  scene.play(each(Intent {}, Intent { ..left, is_waving: true, is_gripping: true }), 10s)
+  scene.advance_for(wave, 4s)
+  scene.advance_for(each(Intent {}, Intent { ..left, is_waving: true, is_gripping: true }), 10s)
   expect scene.climber.lean == 0.0 and scene.feet() == Vector(300.0, 350.0)
 }
 
 fn energy_after(intent: Intent, y: F64) -> Int {
   var scene = scene_at(300.0, y)
-  scene.play(intent, 11s)
+  scene.advance_for(intent, 11s)
   scene.climber.crab.farm.energy
 }
 
@@ -85,9 +85,9 @@ test "resting on a ledge is cheap, and clinging, gripping and climbing cost more
 
 test "the body warms on a dash through the plume, and cools beyond it" {
   var scene = scene_at(300.0, 800.0)
-  scene.play(left, 3500ms)
+  scene.advance_for(left, 3500ms)
   expect 0.2 < scene.climber.heat < 0.5
-  scene.play(left, 5s)
+  scene.advance_for(left, 5s)
   expect scene.climber.heat == 0.0
 }
 
@@ -97,7 +97,7 @@ test "the body warms just where the water around it is above 14°C, and cools wh
     var scene = scene_at(F64(x), 800.0)
     scene.climber.heat = 0.5
     degrees = scene.sea.water_at(Vector(F64(x), 827.0)).degrees
-    scene.play(Intent {}, 20ms)
+    scene.advance_for(Intent {}, 20ms)
     expect (scene.climber.heat > 0.5, scene.climber.heat < 0.5) == (degrees > 14, degrees < 14)
     seen.add(degrees)
   }
