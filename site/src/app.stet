@@ -32,7 +32,10 @@ fn animate(canvas: HTMLCanvasElement) {
   loop {
     now = (await Window.next_frame()).round()
     screen = Vector(F64(max(1, canvas.client_width)), F64(max(1, canvas.client_height)))
-    game.advance((now - last_frame).to_int_clamped(0, longest_frame), screen, hud.advice_top())
+    advice_top = hud.advice_top()
+    milliseconds = (now - last_frame).to_int_clamped(0, longest_frame)
+    game.advance(milliseconds)
+    game.move_camera(milliseconds, screen, advice_top)
     scene.draw(pen, game.climb, game.sparks, game.camera)
     last_frame = now
   }

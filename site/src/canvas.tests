@@ -3,7 +3,7 @@ import test_tabs { BrowserTab, TestColor, css, open_tab, wait }
 import ./draw/camera { Camera }
 import ./playing { hold, start_on_first_ledge }
 import ./rules/chimney { Ledge }
-import ./rules/climb { Climb, advance_for }
+import ./rules/climb { Climb, advance_for, eaten_in_step }
 import ./rules/climber { Intent }
 import ./rules/farm { Bite }
 import ./rules/sparing { Sparing, spare }
@@ -116,7 +116,7 @@ test "the crab's own meal has crumbs in the colors that it ate" {
   (tab, danced) = dance()
   var ahead = copy danced, climb = copy danced, meal = List<Bite>()
   dancing = Intent { is_waving: true, is_gripping: true }
-  while meal.is_empty() { meal = ahead.advance(dancing, Sparing(), 25) }
+  while meal.is_empty() { meal = eaten_in_step(edit ahead, dancing, Sparing(), 25) }
   expect meal.count(bite => bite.strain == :seafoam) == 6 and meal.size == 8
 
   // That's in the last frame of these. Half a second on, the crumbs are clear of the arms' sparks.

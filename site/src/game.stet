@@ -7,11 +7,12 @@ import ./draw/camera { Camera }
 import ./draw/sparks { Spark, spark_seconds }
 import ./rules/chimney
 import ./rules/climb { Climb }
-import ./rules/news { News }
+import ./rules/frame
+import ./rules/news { Bulletin }
 import ./rules/sparing { Sparing }
 import ./rules/vector { Vector }
 import ./rules/verdict { Verdict }
-import ./rules/water { Strain, longest_step }
+import ./rules/water { Strain }
 
 pub type Phase = title | climbing | paused
 
@@ -87,42 +88,33 @@ task pause_when_away {
 pub fn eat() {
   if not @is_playing { return }
   meal = @climb.eat(@sparing)
-  announce(news.of_meal(meal, @climb.player.crab.pose))
+  announce(news.of_meal(meal, @climb.player, @climb.sea.seconds))
 }
 
 pub fn spare(strain: Strain) { @sparing.cycle(strain) }
 
-fn announce(changes: [News]) {
-  now = @climb.sea.seconds
+fn announce(bulletin: Bulletin) {
+  now = bulletin.seconds
   @sparks.retain(spark => now - spark.born < spark_seconds)
-  for change in changes { @sparks.push(Spark { news: change, born: now }) }
-  chimes.ring_out(changes)
+  for item in bulletin.news { @sparks.push(Spark { news: item, born: now }) }
+  chimes.ring_out(bulletin.news)
+}
+
+pub fn advance(milliseconds: Int) {
+  match @phase {
+    :title => frame.warm_up(edit @climb, milliseconds)
+    :climbing => {
+      intent = controls.intent(@camera, @climb.player.crab.pose.body())
+      bulletins = frame.advance(edit @climb, intent, @sparing, milliseconds)
+      for bulletin in bulletins { announce(bulletin) }
+    }
+    :paused => {}
+  }
 }
 
 // `screen` is the canvas's size, and `advice_top` is how far down it the advice begins, if it
 // shows.
-pub fn advance(milliseconds: Int, screen: Vector, advice_top: F64?) {
-  var before = @climb.player
-  intent = controls.intent(@camera, before.crab.pose.body())
-  for done in 0..milliseconds by longest_step {
-    step = min(milliseconds - done, longest_step)
-    match @phase {
-      :title => @climb.warm_up(step)
-      :climbing => {
-        meal = @climb.advance(intent, @sparing, step)
-        if meal.is_empty() { continue }
-
-        // A meal is announced alone, so that other news can't crowd out its tones.
-        announce(news.between(before, @climb.player, meal: meal))
-        announce(news.of_meal(meal, @climb.player.crab.pose))
-        before = @climb.player
-      }
-      :paused => {}
-    }
-  }
-
-  announce(news.between(before, @climb.player))
-
+pub fn move_camera(milliseconds: Int, screen: Vector, advice_top: F64?) {
   // The camera waits out a pause too, since a pointer that's held aims through it.
   seconds = if @phase == :paused { 0.0 } else { F64(milliseconds) / 1000.0 }
   @camera.glide_to(best_view(screen, advice_top else screen.y), seconds)

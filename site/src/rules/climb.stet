@@ -78,21 +78,23 @@ pub fn Climb.eat(edit self, sparing: Sparing) -> List<Bite> {
   if @outcome is none { @player.crab.eat(sparing) } else { [] }
 }
 
-// Takes one step, and returns the portions that the crab then ate by itself, if any.
-pub fn Climb.advance(edit self, intent: Intent, sparing: Sparing, step: Step) -> List<Bite> {
-  // Whatever the player does, no energy comes without eating.
-  claim @player.crab.farm.energy <= old @player.crab.farm.energy + result.size
+// A meal that the crab had by itself. `unfed` is the player just before it.
+pub data OwnMeal { unfed: Climber, bites: List<Bite> }
 
-  // Each patch changes only by the water at its own spot. Then the crab eats just if it has no
-  // energy and the climb goes on.
+// Takes one step, and returns the meal that the crab then had by itself, if any.
+pub fn Climb.advance(edit self, intent: Intent, sparing: Sparing, step: Step) -> OwnMeal? {
+  // Whatever the player does, no energy comes without eating.
+  claim match result {
+    none => @player.crab.farm.energy <= old @player.crab.farm.energy
+    some(meal) => @player.crab.farm.energy == meal.bites.size
+  }
+
+  // Each patch changes only by the water at its own spot, and then by any meal.
   claim if old @outcome is none {
-    any unfed: Crab {
-      is_soaked(old @player.crab, unfed, @sea, step)
-        and if unfed.farm.energy == 0 and @outcome is none {
-          has_eaten_just(unfed, @player.crab, sparing, result)
-        } else {
-          identical(@player.crab, unfed) and result.is_empty()
-        }
+    match result {
+      none => is_soaked(old @player.crab, @player.crab, @sea, step)
+      some(meal) => is_soaked(old @player.crab, meal.unfed.crab, @sea, step)
+        and has_eaten_just(meal.unfed.crab, @player.crab, sparing, meal.bites)
     }
   }
 
@@ -102,10 +104,11 @@ pub fn Climb.advance(edit self, intent: Intent, sparing: Sparing, step: Step) ->
   }
 
   // Nor does it lose any to a meal that it doesn't need.
-  claim if not result.is_empty() {
+  claim if result is some(meal) {
     @outcome is none
       and old @player.crab.farm.energy <= 1
-      and @player.crab.farm.energy == result.size
+      and meal.unfed.crab.farm.energy == 0
+      and not meal.bites.is_empty()
   }
 
   claim is_a_step_later(old @sea, @sea, step)
@@ -122,18 +125,14 @@ pub fn Climb.advance(edit self, intent: Intent, sparing: Sparing, step: Step) ->
   @advance_scenery(step)
   @advance_player(intent, step)
   @feed_neighbors(step)
-  spec unfed = @player.crab
-  prove if old @outcome is none { is_soaked(old @player.crab, unfed, @sea, step) }
+  prove if old @outcome is none { is_soaked(old @player.crab, @player.crab, @sea, step) }
 
-  // The outcome is settled by now, and `eat` takes nothing from a climb that has just ended.
-  meal: List<Bite> = if @player.crab.farm.energy == 0 { @eat(sparing) } else { [] }
-  prove if unfed.farm.energy == 0 and @outcome is none {
-    has_eaten_just(unfed, @player.crab, sparing, meal)
-  } else {
-    identical(@player.crab, unfed) and meal.is_empty()
-  }
-
-  meal
+  // The outcome is settled by now, so a climb that has just ended has no meal.
+  if @outcome is not none or @player.crab.farm.energy > 0 { return none }
+  if @player.crab.farm.next_bite(sparing) is none { return none }
+  unfed = @player
+  bites = @eat(sparing)
+  OwnMeal { unfed, bites }
 }
 
 // The crab has had the meal that the chart would mark, and `meal` lists it.

@@ -15,6 +15,16 @@ pub fn advance_for(
   for _ in 0..time.ms() / 25 { _ = climb.advance(intent, sparing, 25) }
 }
 
+// Takes one step, and returns the portions that the crab then ate by itself.
+pub fn eaten_in_step(
+  edit climb: Climb,
+  intent: Intent,
+  sparing: Sparing,
+  step: Step,
+) -> List<Bite> {
+  climb.advance(intent, sparing, step)?.bites else []
+}
+
 pub fn put_player(edit climb: Climb, feet: Vector) { climb.player.crab.pose.feet = feet }
 
 pub fn tire_player(edit climb: Climb) { climb.player.crab.farm.tire() }
@@ -22,6 +32,17 @@ pub fn tire_player(edit climb: Climb) { climb.player.crab.farm.tire() }
 pub fn scorch_player(edit climb: Climb) {
   smoke = List.filled(farm.patch_count, water.Water { degrees: 80, mineral: :sulfur, richness: 12 })
   for _ in 0..100 { climb.player.crab.farm.soak(smoke, 25) }
+}
+
+// Brings one of the player's patches from no bud to within a millisecond of its next portion.
+pub fn ripen_player(edit climb: Climb, patch: Int) {
+  waters = List.filled_by(farm.patch_count, i => water.Water {
+    degrees: if i == patch { 12 } else { 2 },
+    mineral: :sulfur,
+    richness: 100,
+  })
+
+  for _ in 0..2999 { climb.player.crab.farm.soak(waters, 1) }
 }
 
 fn direction(offset: F64, slack: F64) -> F64 {
@@ -112,7 +133,7 @@ test "a crab with no energy can't wave or grip, but can still get out of the way
 }
 
 // The crab is in cold water, with these patches, and its next step uses up its last energy.
-fn about_to_run_out(height: F64, patches: [List<Strain>]) -> Climb {
+pub fn about_to_run_out(height: F64, patches: [List<Strain>]) -> Climb {
   var climb = Climb(1)
   put_player(edit climb, chimney.on_rock(Vector(400.0, height)))
   climb.player.crab.farm = farm_of(1, patches)
@@ -125,17 +146,18 @@ const ten_seafoam = List.filled(5, List.filled(2, Strain.seafoam))
 test "a crab eats in the very step that uses up its energy, and climbs on without a break" {
   var climb = about_to_run_out(500.0, ten_seafoam)
   step: Step = each(1, 16, 25)
-  expect climb.advance(up, Sparing(), step).map(bite => bite.patch) == [0, 1, 2, 3, 4, 0, 1, 2]
+  expect eaten_in_step(edit climb, up, Sparing(), step).map(bite => bite.patch)
+    == [0, 1, 2, 3, 4, 0, 1, 2]
   expect (climb.player.crab.farm.energy, climb.player.crab.farm.portions()) == (8, 2)
   expect climb.player.crab.pose.combing == 1.0
-  expect climb.advance(up, Sparing(), step).is_empty()
+  expect climb.advance(up, Sparing(), step) is none
   expect climb.player.crab.pose.feet.y.is_near(500.0 + 2.0 * 0.078 * F64(step), 0.001)
 }
 
 test "a crab whose energy runs out just as it gets to the summit doesn't eat, and scores 40" {
   var climb = about_to_run_out(2999.0, ten_seafoam)
   expect climb.player.crab.waters(climb.sea).all(water => water.degrees < 8)
-  expect climb.advance(up, Sparing(), 25).is_empty() and climb.outcome == :summit
+  expect climb.advance(up, Sparing(), 25) is none and climb.outcome == :summit
   advance_for(edit climb, up, 1s)
   farm = climb.player.crab.farm
   expect (farm.energy, farm.portions(), Verdict.of(farm).points()) == (0, 10, 40)
@@ -145,7 +167,7 @@ test "a crab whose energy runs out just as it overheats doesn't eat" {
   var climb = about_to_run_out(150.0, ten_seafoam)
   put_player(edit climb, Vector(0.0, 150.0))
   climb.player.heat = 0.9999
-  expect climb.advance(Intent {}, Sparing(), 25).is_empty() and climb.outcome == :overheated
+  expect climb.advance(Intent {}, Sparing(), 25) is none and climb.outcome == :overheated
   advance_for(edit climb, Intent {}, 1s)
   expect climb.player.crab.farm.energy == 0 and climb.player.crab.farm.portions() > 0
 }
@@ -153,10 +175,11 @@ test "a crab whose energy runs out just as it overheats doesn't eat" {
 test "the crab's own meal leaves what's spared, and it eats again once less is spared" {
   (sparing, eaten) = each((spare(six: [:seafoam]), 4), (spare(all: [:seafoam]), 0))
   var climb = about_to_run_out(500.0, ten_seafoam)
-  expect climb.advance(up, sparing, 25).size == eaten
+  expect eaten_in_step(edit climb, up, sparing, 25).size == eaten
   advance_for(edit climb, up, 3s, sparing: sparing)
   expect (climb.player.crab.farm.energy, climb.player.crab.farm.portions()) == (0, 10 - eaten)
-  expect climb.outcome is none and climb.advance(up, Sparing(), 25).size == min(8, 10 - eaten)
+  expect climb.outcome is none
+    and eaten_in_step(edit climb, up, Sparing(), 25).size == min(8, 10 - eaten)
 }
 
 // These figures were recorded, to catch any change in how hair grows. A portion is written as its
@@ -170,14 +193,14 @@ test "until its energy first runs out, a careful player grows just this hair, an
   )
   var climb = Climb(seed)
   for _ in 1..steps {
-    expect climb.advance(careful_intent(climb), Sparing(), 25).is_empty()
+    expect climb.advance(careful_intent(climb), Sparing(), 25) is none
   }
 
   patches = climb.player.crab.farm.patches
   expect patches.map(patch => patch.portions.map(it => "{Int(it) + 1}").join("")).join(",") == hair
   expect patches.sum(patch => patch.budding()).is_near(budding, 0.0001)
   expect patches.sum(patch => patch.charring()).is_near(charring, 0.0001)
-  expect climb.advance(careful_intent(climb), Sparing(), 25).size == 8
+  expect eaten_in_step(edit climb, careful_intent(climb), Sparing(), 25).size == 8
 }
 
 test "the neighbors keep to better ledges than most as the plume shifts, and grow food there" {
