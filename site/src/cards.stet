@@ -7,6 +7,7 @@ import ./portrait
 import ./rules/chimney
 import ./rules/climb { Outcome }
 import ./rules/climber { comfortable_degrees }
+import ./rules/farm { portions_for_a_color }
 import ./rules/verdict { Verdict }
 import ./rules/water { Strain }
 
@@ -58,7 +59,7 @@ pub view Paused() {
       <h2>"Paused"</h2>
       <Instructions/>
       <p>
-        "Food grows from {water.mild}°C, and hair scorches from {water.scalding}°C. At the summit, each color with {verdict.portions_for_a_color} portions or more earns {verdict.points_per_color} extra points."
+        "Food grows from {water.mild}°C, and hair scorches from {water.scalding}°C. At the summit, each color with {portions_for_a_color} portions or more earns {verdict.points_per_color} extra points."
       </p>
       <colors.Rows/>
       <footer>
@@ -131,7 +132,7 @@ view Judging() {
       </li>
     }
     <li>
-      <span>"Colors " <small>"with {verdict.portions_for_a_color} or more "</small></span>
+      <span>"Colors " <small>"with {portions_for_a_color} or more "</small></span>
       <small>"{@judged.colors} × {verdict.points_per_color} "</small>
       <b>{@judged.color_points()}</b>
     </li>

@@ -3,7 +3,8 @@ import icons { Icon }
 import ./fingers { InstantButton }
 import ./game
 import ./keyboard
-import ./rules/verdict { points_per_portion, portions_for_a_color }
+import ./rules/farm { portions_for_a_color }
+import ./rules/verdict { points_per_portion }
 import ./rules/water { Strain }
 
 fn portions_of(strain: Strain) -> Int { game.climb.player.crab.farm.portions_of(strain) }

@@ -3,8 +3,8 @@ import random
 import ./chimney
 import ./climber { Climber, Intent }
 import ./colony { Colony, Neighbor, is_round }
-import ./crab { Crab, has_eaten, has_grazed, is_soaked }
-import ./farm { Bite, Farm, is_meal, is_picked_clean, loses_just }
+import ./crab { Crab, crab_ate_what_was_marked, has_grazed, is_soaked }
+import ./farm { Bite, Farm, farm_ate_by_the_rule, farm_lost_just_these, is_picked_clean }
 import ./mats { Mat }
 import ./pose { Pose, Reach }
 import ./sea { Sea }
@@ -63,14 +63,14 @@ pub fn Climb.eat(edit self, sparing: Sparing) -> List<Bite> {
 
   // During a climb a meal is never refused, and afterward the arms are kept for the judging.
   claim if old @outcome is none {
-    is_meal(old @player.crab.farm, @player.crab.farm, sparing)
+    farm_ate_by_the_rule(old @player.crab.farm, @player.crab.farm, sparing)
   } else {
     identical(self, old self)
   }
 
   // It takes just the portions that the chart marks.
   claim if old @outcome is none { result == (old @player).crab.farm.next_meal(sparing) }
-  claim loses_just(old @player.crab.farm, @player.crab.farm, result)
+  claim farm_lost_just_these(old @player.crab.farm, @player.crab.farm, result)
 
   // Nothing changes but the player's crab.
   claim identical(self, Climb { ..old self, player: Climber { ..old @player, crab: @player.crab } })
@@ -94,7 +94,7 @@ pub fn Climb.advance(edit self, intent: Intent, sparing: Sparing, step: Step) ->
     match result {
       none => is_soaked(old @player.crab, @player.crab, @sea, step)
       some(meal) => is_soaked(old @player.crab, meal.unfed.crab, @sea, step)
-        and has_eaten_just(meal.unfed.crab, @player.crab, sparing, meal.bites)
+        and crab_ate_what_was_marked(meal.unfed.crab, @player.crab, sparing, meal.bites)
     }
   }
 
@@ -135,14 +135,6 @@ pub fn Climb.advance(edit self, intent: Intent, sparing: Sparing, step: Step) ->
   OwnMeal { unfed, bites }
 }
 
-// The crab has had the meal that the chart would mark, and `meal` lists it.
-spec fn has_eaten_just(before: Crab, after: Crab, sparing: Sparing, meal: [Bite]) -> Bool {
-  has_eaten(before, after, sparing)
-    and meal == before.farm.next_meal(sparing)
-    and loses_just(before.farm, after.farm, meal)
-    and after.farm.energy == before.farm.energy + meal.size
-}
-
 fn Climb.advance_player(edit self, intent: Intent, step: Step) {
   claim identical(@sea, Sea { ..old @sea, eddies: @sea.eddies })
 
@@ -160,7 +152,8 @@ fn Climb.within_strength(self, intent: Intent) -> Intent {
   Intent { heading: Vector(intent.heading.x, min(0.0, intent.heading.y)) }
 }
 
-// A crab that gets to the summit has won, however hot or hungry it is.
+// A crab that gets to the summit has won, however hot or hungry it is. This is kept apart from
+// `outcome_for`, which it checks.
 spec fn is_outcome_of(player: Climber, outcome: Outcome?) -> Bool {
   is_on_top = player.crab.pose.feet.y >= 3000.0
   is_too_hot = player.heat >= 1.0

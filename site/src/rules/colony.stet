@@ -50,6 +50,9 @@ pub fn Colony.grip(edit self, ledge: Int) -> Bool {
 
 pub fn Colony.let_go(edit self) { @player_ledge = none }
 
+// The spec functions here are kept apart from the code that they check, and spell out their own
+// figures, so that one slip can't change both.
+
 // Whether neighbor `who` can sense this ledge, and no other crab holds it.
 spec fn is_open(colony: Colony, who: Int, ledge: Int) -> Bool {
   require 0 <= who < colony.neighbors.size and 0 <= ledge < colony.ledges.size

@@ -1,5 +1,5 @@
 // What the player and the neighbors have in common.
-import ./farm { Bite, Farm, is_meal, patch_count }
+import ./farm { Bite, Farm, farm_ate_by_the_rule, farm_lost_just_these, patch_count }
 import ./pose { Pose, Reach }
 import ./sea { Sea }
 import ./sparing { Sparing }
@@ -41,16 +41,30 @@ pub fn Crab.toil(edit self, portions: F64) {
   }
 }
 
-// The crab has had one meal. It may have begun to comb its arms, but hasn't otherwise moved.
-pub spec fn has_eaten(before: Crab, after: Crab, sparing: Sparing) -> Bool {
-  is_meal(before.farm, after.farm, sparing)
+// Its farm had one meal by the rule. It may have begun to comb its arms, but hasn't otherwise
+// moved.
+pub spec fn crab_ate_in_place(before: Crab, after: Crab, sparing: Sparing) -> Bool {
+  farm_ate_by_the_rule(before.farm, after.farm, sparing)
     and (identical(after.pose, before.pose)
       or (before.pose.combing == 0.0
         and identical(after.pose, Pose { ..before.pose, combing: 1.0 })))
 }
 
+// The crab ate in place, and what it took is `meal`, which is what the chart would have marked.
+pub spec fn crab_ate_what_was_marked(
+  before: Crab,
+  after: Crab,
+  sparing: Sparing,
+  meal: [Bite],
+) -> Bool {
+  crab_ate_in_place(before, after, sparing)
+    and meal == before.farm.next_meal(sparing)
+    and farm_lost_just_these(before.farm, after.farm, meal)
+    and after.farm.energy == before.farm.energy + meal.size
+}
+
 pub fn Crab.eat(edit self, sparing: Sparing) -> List<Bite> {
-  claim has_eaten(old self, self, sparing)
+  claim crab_ate_in_place(old self, self, sparing)
   claim result == (old @farm).next_meal(sparing)
 
   meal = @farm.eat(sparing)
@@ -74,7 +88,7 @@ pub spec fn has_grazed(before: Crab, after: Crab, sea: Sea, step: Step) -> Bool 
     is_soaked(before, unfed, sea, step)
       and unfed.farm.energy == energy_left(before, F64(step) / 1000.0)
       and if unfed.farm.portions() > 70 {
-        has_eaten(unfed, after, Sparing())
+        crab_ate_in_place(unfed, after, Sparing())
       } else {
         identical(after, unfed)
       }
@@ -87,6 +101,7 @@ pub spec fn is_soaked(before: Crab, after: Crab, sea: Sea, step: Step) -> Bool {
   }
 }
 
+// This is kept apart from `Crab.toil`, which it checks.
 spec fn energy_left(crab: Crab, effort: F64) -> Int {
   if crab.weariness + effort >= 1.0 { max(0, crab.farm.energy - 1) } else { crab.farm.energy }
 }

@@ -76,7 +76,7 @@ test "a color that's set to six is eaten down to six, and not at all from six or
 }
 
 // A slow, plain model of the meal that README.md gives. It returns each patch's portions, with none
-// where one was eaten.
+// where one was eaten. Never share code between it and `Farm.eat`, or one slip would change both.
 fn plain_meal(farm: Farm, six: [Strain], all: [Strain]) -> List<List<Strain?>> {
   var arms: List<List<Strain?>> = farm.patches.map(patch => patch.portions.map(it => some(it)))
   for _ in 0..min(8, 100 - farm.energy) {

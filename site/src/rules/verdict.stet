@@ -1,9 +1,7 @@
 // How the arms are judged at the summit.
-import ./farm { Farm, amount }
+import ./farm { Farm, amount, portions_for_a_color }
 import ./water { Strain }
 
-// A strain counts as a color once there's this much of it.
-pub const portions_for_a_color = 6
 pub const points_per_color = 20
 
 pub fn points_per_portion(strain: Strain) -> Int {
