@@ -50,6 +50,7 @@ proof fn one_more_bite(farm: Farm, meal: [Bite], next: Bite) {
     i == next.patch
       or unmarked(patch.portions, meal + [next], i) == unmarked(patch.portions, meal, i)
   } by {
+    // A mark on another patch takes nothing from this one.
     one_more_mark(patch.portions, meal, next, i)
   }
 
