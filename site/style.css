@@ -1,16 +1,34 @@
 @import "stet/look";
 
+/* The build works out the look's colors from this one, so it has to be Seafoam written out. */
 @palette { color: #54f0b8; gray: cool }
 
-body { background: #06122a }
+:root {
+  --ivory: #fff6e4;  /* Headings, and whatever stands out */
+  --mist: #bccbd8;  /* Quieter text */
+  --abyss: #06122a;  /* The deep water, and text on a bright ground */
+  --divider: #2a3c52;  /* Lines between rows */
+  --track: #22344a;  /* The empty part of a gauge */
+  --scald: #ff5c42;  /* Heat and danger */
+
+  /* These match `color_of` in src/draw/paint.stet. */
+  --seafoam: #54f0b8;
+  --brimstone: #ffde3c;
+  --blush: #ff8ac4;
+  --rust: #ff9236;
+  --lagoon: #42beff;
+  --orchid: #b676ff;
+
+  --font-heading: "Iowan Old Style", "Palatino Linotype", Palatino, Georgia, serif;
+}
+
+body { background: var(--abyss) }
 
 /* Fingers on the game are the game's, except that a page that's zoomed in can be pinched out. */
 main { position: fixed; inset: 0; overflow: hidden; --game-touch: none }
 main.zoomed { --game-touch: pinch-zoom }
 
 canvas { width: 100%; height: 100%; display: block; touch-action: var(--game-touch) }
-
-:root { --font-heading: "Iowan Old Style", "Palatino Linotype", Palatino, Georgia, serif }
 
 .panel, dialog {
   background: rgb(5 14 28 / 86%);
@@ -48,10 +66,9 @@ dialog { background: #08152a }
   .tools { position: absolute; left: 12.5rem }
 }
 
-/* These match `color_of` in src/draw/paint.stet. */
-.strain-seafoam { --strain: #54f0b8 }
-.strain-brimstone { --strain: #ffde3c }
-.strain-blush { --strain: #ff8ac4 }
-.strain-rust { --strain: #ff9236 }
-.strain-lagoon { --strain: #42beff }
-.strain-orchid { --strain: #b676ff }
+.strain-seafoam { --strain: var(--seafoam) }
+.strain-brimstone { --strain: var(--brimstone) }
+.strain-blush { --strain: var(--blush) }
+.strain-rust { --strain: var(--rust) }
+.strain-lagoon { --strain: var(--lagoon) }
+.strain-orchid { --strain: var(--orchid) }

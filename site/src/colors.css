@@ -7,12 +7,12 @@
   font-weight: 600;
   font-variant-numeric: tabular-nums;
 }
-.reached { background: var(--strain); color: #06122a }
+.reached { background: var(--strain); color: var(--abyss) }
 .count :global(svg) { flex: none; width: 0.75em; height: 0.75em; stroke-width: 4 }
 
-.setting { border-radius: 0.3em; color: #bccbd8; text-align: center }
-.spares-six, .spares-everything { color: #fff6e4; font-weight: 700; box-shadow: inset 0 0 0 1px #fff6e4 }
-.spares-everything { background: #fff6e4; color: #06122a }
+.setting { border-radius: 0.3em; color: var(--mist); text-align: center }
+.spares-six, .spares-everything { color: var(--ivory); font-weight: 700; box-shadow: inset 0 0 0 1px var(--ivory) }
+.spares-everything { background: var(--ivory); color: var(--abyss) }
 
 /* The buttons touch, so that no press falls between them and starts a wave. */
 .chips { display: flex; margin: 0 -0.5rem -0.5rem; pointer-events: auto; touch-action: var(--game-touch) }
@@ -20,7 +20,7 @@
 .initials, .name { color: var(--strain) }
 
 .rows { margin: 0; padding: 0; list-style: none }
-.rows li { margin: 0; border-top: 1px solid #2a3c52 }
+.rows li { margin: 0; border-top: 1px solid var(--divider) }
 .rows button {
   display: grid;
   grid-template-columns: auto 1fr 2.3rem 5rem;
@@ -35,7 +35,7 @@
   touch-action: manipulation;
 }
 .rows kbd { grid-row: span 2 }
-.rows small { grid-column: 2 / -1; color: #bccbd8; font-size: 0.75rem }
+.rows small { grid-column: 2 / -1; color: var(--mist); font-size: 0.75rem }
 .name { font-weight: 600 }
 
 /* These are the windows in which hud.css keeps the Arms panel short. */

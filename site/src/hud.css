@@ -6,10 +6,10 @@ dd, b { margin: 0; font-weight: 600; font-variant-numeric: tabular-nums }
 small { font-size: 0.93em; opacity: 0.75 }
 .alarming { color: #ff9582 }
 
-.bar { position: relative; grid-column: 1 / -1; height: 0.45rem; border-radius: 1rem; background: #22344a }
-.bar span { position: absolute; height: 100%; border-radius: inherit; background: #fff6e4 }
-.heat .bar span, .alarming .bar span { background: #ff5c42 }
-.balance .bar { background: linear-gradient(90deg, #a8382a, #22344a 25% 75%, #a8382a) }
+.bar { position: relative; grid-column: 1 / -1; height: 0.45rem; border-radius: 1rem; background: var(--track) }
+.bar span { position: absolute; height: 100%; border-radius: inherit; background: var(--ivory) }
+.heat .bar span, .alarming .bar span { background: var(--scald) }
+.balance .bar { background: linear-gradient(90deg, #a8382a, var(--track) 25% 75%, #a8382a) }
 .balance .bar span { top: 50%; width: 0.8rem; height: 0.8rem; translate: -50% -50% }
 
 /* Where this is taller than the gauges, it mustn't push down the round buttons under them. */
@@ -28,26 +28,26 @@ small { font-size: 0.93em; opacity: 0.75 }
 }
 .patch:nth-child(8) { margin-right: 0.5rem }
 .patch i { height: calc(100% / 6 - 1px); border-radius: 2px; background: var(--strain) }
-.patch .marked { background-image: radial-gradient(circle closest-side, #06122a 55%, transparent 70%) }
-.growing { border-color: #fff6e4; background: #263d56 }
+.patch .marked { background-image: radial-gradient(circle closest-side, var(--abyss) 55%, transparent 70%) }
+.growing { border-color: var(--ivory); background: #263d56 }
 .scorched { border-color: #7a4a36; background: #3d261f }
-.scalded { border-color: #ff5c42; background: #6b221a }
+.scalded { border-color: var(--scald); background: #6b221a }
 
 .height {
   position: absolute;
   inset: max(30%, 13.5rem) 1rem max(38%, 14.5rem) auto;
   width: 0.4rem;
   border-radius: 1rem;
-  background: linear-gradient(0deg, #54f0b8, #ffde3c 33.3%, #ff8ac4 33.3%, #ff9236 66.7%, #42beff 66.7%, #b676ff);
+  background: linear-gradient(0deg, var(--seafoam), var(--brimstone) 33.3%, var(--blush) 33.3%, var(--rust) 66.7%, var(--lagoon) 66.7%, var(--orchid));
 }
 .height p { position: absolute; right: 1rem; translate: 0 50%; padding: 0.25rem 0.6rem; border-radius: 10px; font-size: 0.75rem; line-height: 1.25; text-align: right; white-space: nowrap }
 .height b { display: block; font-size: 0.9rem }
-.height p::after { content: ""; position: absolute; top: 50%; right: -1.3rem; width: 0.9rem; height: 0.9rem; translate: 0 -50%; border: 2px solid #06122a; border-radius: 50%; background: #fff6e4 }
+.height p::after { content: ""; position: absolute; top: 50%; right: -1.3rem; width: 0.9rem; height: 0.9rem; translate: 0 -50%; border: 2px solid var(--abyss); border-radius: 50%; background: var(--ivory) }
 
 .advice-slot { display: grid; place-items: end center }
 .advice, .unseen { grid-area: 1 / 1; margin: 0; padding: 0.4rem 1rem; text-align: center }
 .unseen { border: 1px solid; visibility: hidden }
-.urgent { border-color: #ff5c42; background: rgb(84 18 14 / 92%) }
+.urgent { border-color: var(--scald); background: rgb(84 18 14 / 92%) }
 
 @media (max-width: 600px), (max-height: 520px) {
   .gauges, .arms { gap: 0.2rem; width: 11.5rem; padding: 0.45rem 0.55rem 0.65rem; font-size: 0.72rem }

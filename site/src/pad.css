@@ -18,7 +18,7 @@
 .down { grid-area: down }
 
 button { flex-direction: column; gap: 0.25rem; width: min(5rem, 19vw); height: min(4.5rem, 19vw); padding: 0; font-size: 1rem }
-.pad .held { background: #54f0b8; color: #06122a }
+.pad .held { background: var(--seafoam); color: var(--abyss) }
 .held kbd { color: inherit }
 
 @media (max-height: 520px) {

@@ -2,12 +2,15 @@
 import browser
 import widgets/toasts
 import ./draw/camera { Camera }
-import ./draw/paint { Pen }
+import ./draw/paint { Pen, color_of }
 import ./draw/scene { Scene }
 import ./game
 import ./rules/chimney { summit }
 import ./rules/vector { Vector }
 import ./rules/verdict { Verdict }
+
+// This matches `--ivory` in style.css.
+const ivory = "#fff6e4"
 
 const close_up = Camera {
   center: Vector(0.0, summit + 75.0),
@@ -36,10 +39,10 @@ fn write_caption(pen: Pen, points: Int) {
   pen.fill_style = "rgb(5 14 28 / 86%)"
   pen.fill_rect(0, 830, 1000, 170)
   pen.text_align = :center
-  pen.fill_style = "#fff6e4"
+  pen.fill_style = ivory
   pen.font = "600 60px Georgia, serif"
   pen.fill_text(verdict.title(points), 500, 910)
-  pen.fill_style = "#54f0b8"
+  pen.fill_style = color_of(:seafoam).css()
   pen.font = "italic 30px Georgia, serif"
   pen.fill_text("{points} points on chimney {game.seed}, in Dancing at the Vent", 500, 960)
 }
