@@ -1,4 +1,5 @@
 @import "stet/look";
+@import "./layouts.css";
 
 /* The build works out the look's colors from this one, so it has to be Seafoam written out. */
 @palette { color: #54f0b8; gray: cool }
@@ -59,12 +60,6 @@ dialog { background: #08152a }
 
 .tools { display: flex; gap: 0.4rem; margin-bottom: auto }
 .tools button { width: 2.5rem; height: 2.5rem; border-radius: 50%; pointer-events: auto; touch-action: var(--game-touch) }
-
-/* On a phone that's on its side, the tools go beside the gauges, to leave the pad its room. */
-@media (min-width: 568px) and (max-height: 520px) {
-  .overlay { justify-content: space-between }
-  .tools { position: absolute; left: 12.5rem }
-}
 
 .strain-seafoam { --strain: var(--seafoam) }
 .strain-brimstone { --strain: var(--brimstone) }

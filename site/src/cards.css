@@ -41,20 +41,3 @@ button { min-height: 2.75rem; font-size: 1rem }
 
 footer { display: flex; flex-wrap: wrap; gap: 0.5rem }
 footer button { flex: 1 }
-
-@media (orientation: portrait) {
-  .story { inset: auto 0.75rem 0.75rem; translate: none; width: auto; max-width: 30rem; max-height: 58%; margin-inline: auto }
-}
-
-/* Beside the crab, the card is narrow in a window of up to 800 pixels. */
-@media (max-width: 600px), (max-height: 520px), (orientation: landscape) and (max-width: 800px) {
-  .story { gap: 0.65rem; padding: 1.1rem; font-size: 0.875rem }
-  .instructions { gap: 0.15rem; line-height: 1.25 }
-  .tally { gap: 0 }
-  h1 { font-size: 2.1rem }
-  h2 { font-size: 1.5rem }
-}
-
-@media (orientation: landscape) and (max-height: 520px) {
-  .story { left: 0.75rem; gap: 0.45rem; width: min(27rem, 52vw); font-size: 0.8rem }
-}

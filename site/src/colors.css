@@ -37,10 +37,3 @@
 .rows kbd { grid-row: span 2 }
 .rows small { grid-column: 2 / -1; color: var(--mist); font-size: 0.75rem }
 .name { font-weight: 600 }
-
-/* These are the windows in which hud.css keeps the Arms panel short. */
-@media (max-width: 600px), (max-height: 520px), (max-width: 999px) and (max-height: 719px) {
-  .chips { margin: 0 -0.4rem -0.2rem }
-  .chips button { gap: 1px; padding: 1px 0.5px 0.2rem; font-size: 10px; line-height: 12px; letter-spacing: -0.03em }
-  .chips .count { font-size: 11px; line-height: 11px }
-}

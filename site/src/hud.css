@@ -48,33 +48,3 @@ small { font-size: 0.93em; opacity: 0.75 }
 .advice, .unseen { grid-area: 1 / 1; margin: 0; padding: 0.4rem 1rem; text-align: center }
 .unseen { border: 1px solid; visibility: hidden }
 .urgent { border-color: var(--scald); background: rgb(84 18 14 / 92%) }
-
-@media (max-width: 600px), (max-height: 520px) {
-  .gauges, .arms { gap: 0.2rem; width: 11.5rem; padding: 0.45rem 0.55rem 0.65rem; font-size: 0.72rem }
-  .advice-slot { font-size: 0.8rem; line-height: 1.25 }
-}
-
-/* Here a taller Arms panel would hide the crab, so the chart makes room for the colors. */
-@media (max-width: 600px), (max-height: 520px), (max-width: 999px) and (max-height: 719px) {
-  .arms { margin-bottom: 0; padding-block: 0.2rem; line-height: 1.15 }
-  .arms p { margin: 0 }
-  .patches { margin-top: 1px }
-  .patch { height: 2.7rem; border-bottom-width: 3px }
-  .height { top: 30% }
-}
-
-/* Where there's room, the advice goes between the stick and the buttons. */
-@media (min-width: 720px) {
-  .advice-slot { position: absolute; inset: auto 17.5rem 1rem 9rem }
-}
-
-@media (min-width: 1000px) {
-  .advice-slot { left: 17.5rem }
-}
-
-/* A phone on its side has the height for only two rows: the gauges, and the pad. */
-@media (min-width: 568px) and (max-height: 520px) {
-  .height { top: 8.75rem; bottom: 6.5rem }
-  .advice-slot { position: absolute; inset: auto 13.75rem 0.5rem 8.5rem }
-  .advice, .unseen { padding-inline: 0.6rem }
-}

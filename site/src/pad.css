@@ -20,7 +20,3 @@
 button { flex-direction: column; gap: 0.25rem; width: min(5rem, 19vw); height: min(4.5rem, 19vw); padding: 0; font-size: 1rem }
 .pad .held { background: var(--seafoam); color: var(--abyss) }
 .held kbd { color: inherit }
-
-@media (max-height: 520px) {
-  button { max-width: 4rem }
-}
