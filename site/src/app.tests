@@ -1,4 +1,4 @@
-// The page as a whole. Each of its subjects has a file of its own, which README.md lists.
+// The page as a whole. Each of its subjects has a file of its own, which AGENTS.md lists.
 import test_tabs
 import ./playing { start_climbing }
 
